@@ -1,0 +1,80 @@
+// Reads one line of the log. Whether it makes sense for the site is the site module's business.
+import time
+import ./portion { Celsius, Observation }
+
+pub data Entry { date: time.Date, event: Event }
+
+pub type Event =
+  | start(pile: Text)
+  | observe(pile: Text, observations: List<Observation>)
+  | split(pile: Text, pieces: List<Text>)
+  | merge(piles: List<Text>, merged: Text)
+
+// What's wrong with a line, in words for whoever keeps the log.
+pub data Mistake { message: Text }
+
+// Returns none for a line that's blank or only a comment.
+pub fn parse(line: [u8]) -> Entry? {
+  text = line.utf8() else fail Mistake { message: "this isn't UTF-8 text" }
+
+  // Some editors end lines with CR alone. A comment would then hide all the lines after it.
+  if text.has('\r') {
+    fail Mistake { message: "lines have to end with LF or CR LF, not CR" }
+  }
+
+  all_words = text.words().list()
+  words = all_words[..all_words.find_where(word => word.starts_with("#")) else all_words.size]
+  first = try words.first()
+  date = time.Date.parse(first)
+    else fail Mistake { message: "expected a date such as 2026-05-01, but found '{first}'" }
+
+  Entry { date, event: parse_event(words[1..]) }
+}
+
+fn parse_event(words: [Str]) -> Event {
+  match words {
+    ["start", pile] => :start(parse_name(pile))
+    ["start", ..] => fail expected("start PILE")
+    ["temp", pile, _, ..] => :observe(parse_name(pile), words[2..].map(parse_reading))
+    ["temp", ..] => fail expected("temp PILE DEGREES...")
+    ["turn", pile] => :observe(parse_name(pile), [:turning])
+    ["turn", ..] => fail expected("turn PILE")
+    ["split", pile, "into", _, _, ..] => :split(parse_name(pile), parse_names(words[3..]))
+    ["split", ..] => fail expected("split PILE into PILE PILE...")
+    ["merge", _, _, .., "into", merged] =>
+      :merge(parse_names(words[1..words.size - 2]), parse_name(merged))
+    ["merge", ..] => fail expected("merge PILE PILE... into PILE")
+    else => fail Mistake { message: "expected start, temp, turn, split or merge after the date" }
+  }
+}
+
+fn expected(form: Str) -> Mistake { Mistake { message: "expected 'DATE {form}'" } }
+
+fn parse_reading(word: Str) -> Observation {
+  degrees = Celsius.read(word)
+    else fail Mistake { message: "expected degrees Celsius such as 61.5, but found '{word}'" }
+
+  :reading(degrees)
+}
+
+fn parse_name(word: Str) -> Text {
+  if word == "into" {
+    fail Mistake { message: "'into' can't be the name of a pile" }
+  }
+
+  if word.char_list().any(char => char.is_unsafe_to_print()) {
+    fail Mistake { message: "the name '{word}' has a control character in it" }
+  }
+
+  word
+}
+
+fn parse_names(words: [Str]) -> List<Text> {
+  var names = Set<Text>()
+  for word in words {
+    if names.has(word) { fail Mistake { message: "pile {word} is listed twice" } }
+    names.add(parse_name(word))
+  }
+
+  names.keys()
+}

@@ -1,0 +1,55 @@
+fn event(words: Str) -> Event? { parse("2026-05-01 {words}")?.event }
+
+fn mistake(line: [u8]) -> Text {
+  _ = parse(line) catch e { return e.message }
+  "no mistake"
+}
+
+test "each kind of event is read" {
+  expect parse("2024-02-29 start A")?.date == time.Date.of(2024, 2, 29)
+  expect event("start Öst-3") == :start("Öst-3")
+  expect event("temp A 61.5 -2") == :observe("A", [:reading(61.5), :reading(-2)])
+  expect event("temp A 57.22222222222222") == :observe("A", [:reading(57.22222222222222)])
+  expect event("\tturn   A ") == :observe("A", [:turning])
+  expect event("split A into A B C") == :split("A", ["A", "B", "C"])
+  expect event("merge A B C into D") == :merge(["A", "B", "C"], "D")
+}
+
+test "a comment begins at a word that begins with #" {
+  expect parse(each("", " \t", "# 2026-05-01 start A")) is none
+  expect event("temp A 60 # was 50") == :observe("A", [:reading(60)])
+  expect event("start row#1") == :start("row#1")
+}
+
+test "a date has to be a real one" {
+  date = each("2026-02-29", "2026-5-1", "01/05/2026", "2026-05-01T10:00", "start")
+  expect mistake("{date} start A") == "expected a date such as 2026-05-01, but found '{date}'"
+}
+
+test "a reading has to be a number" {
+  word = each("55,5", "131F", "nan", "inf", "-")
+  expect mistake("2026-05-01 temp A 60 {word}")
+    == "expected degrees Celsius such as 61.5, but found '{word}'"
+}
+
+test "an event with the wrong words is refused" {
+  expect mistake(each("2026-05-01", "2026-05-01 water A"))
+    == "expected start, temp, turn, split or merge after the date"
+  expect mistake("2026-05-01 start A B") == "expected 'DATE start PILE'"
+  expect mistake("2026-05-01 temp A") == "expected 'DATE temp PILE DEGREES...'"
+  expect mistake("2026-05-01 turn A 5") == "expected 'DATE turn PILE'"
+  expect mistake("2026-05-01 split A into B") == "expected 'DATE split PILE into PILE PILE...'"
+  expect mistake("2026-05-01 merge A into B") == "expected 'DATE merge PILE PILE... into PILE'"
+}
+
+test "names that would mislead are refused" {
+  expect mistake("2026-05-01 merge A A into B") == "pile A is listed twice"
+  expect mistake("2026-05-01 split A into B B") == "pile B is listed twice"
+  expect mistake("2026-05-01 split A into B into C") == "'into' can't be the name of a pile"
+  expect mistake("2026-05-01 start A\u{1b}") == "the name 'A\u{1b}' has a control character in it"
+}
+
+test "text that can't be read as lines is refused" {
+  expect mistake([0xff]) == "this isn't UTF-8 text"
+  expect mistake("# note\r2026-05-01 temp A 40") == "lines have to end with LF or CR LF, not CR"
+}
