@@ -15,6 +15,23 @@ pub type Observation = reading(Celsius) | turning
 // What a day's readings have shown so far. A cold day keeps its first cold reading.
 type Heat = unread | hot | cold(Celsius)
 
+// Consecutive hot days, and the turnings in the last fifteen of them.
+pub data Run { first: Day, last: Day, turnings: Size }
+
+pub fn Run.days(self) -> Int { @last - @first + 1 }
+
+// A day that wasn't hot. It has no reading, or the one that was too cold.
+pub data Break { day: Day, reading: Celsius? }
+
+// The closest that a portion has come: at most fifteen hot days, and the break right after them.
+pub data Attempt { run: Run, broken_by: Break? = none }
+
+// Where a portion stood at the end of yesterday.
+pub type Latest = running(Run) | broken(Break)
+
+// Why a portion hasn't qualified. It has no best attempt if it has never had a hot day.
+pub data Shortfall { best: Attempt?, latest: Latest }
+
 // Compost that has all had the same history.
 pub type Portion {
   pub readonly today: Day,
@@ -23,6 +40,9 @@ pub type Portion {
 
   // Item n counts the turnings from n days ago up to now.
   turnings: [Size; required_days] = [0; required_days],
+
+  // This is only for the report, and has no say in the verdict. It's none on the first day.
+  pub readonly shortfall: Shortfall? = none,
 } where run_start <= today
 
 pub fn Portion.new(today: Day) -> Portion { Portion { today, run_start: today } }
@@ -56,5 +76,48 @@ pub fn Portion.advance_to(edit self, day: Day) {
   }
 
   is_unbroken = @heat is :hot and elapsed == 1
-  self = Portion { today: day, run_start: if is_unbroken { @run_start } else { day }, turnings }
+  run_start = if is_unbroken { @run_start } else { day }
+  self = Portion { today: day, run_start, turnings, shortfall: @shortfall_before(day) }
+}
+
+// Takes account of today, and of any days without a reading between it and `day`.
+fn Portion.shortfall_before(self, day: Day) -> Shortfall {
+  require day > @today
+
+  var shortfall = next_shortfall(@shortfall?.best, @end_of_today())
+  if day > @today + 1 {
+    // Only a gap's first day can end an attempt, and only its last is shown as the latest.
+    shortfall = next_shortfall(shortfall.best, :broken(Break { day: @today + 1, reading: none }))
+    shortfall.latest = :broken(Break { day: day - 1, reading: none })
+  }
+
+  shortfall
+}
+
+fn Portion.end_of_today(self) -> Latest {
+  match @heat {
+    :unread => :broken(Break { day: @today, reading: none })
+    :cold(degrees) => :broken(Break { day: @today, reading: degrees })
+    :hot => {
+      age = min(@today - @run_start, required_days - 1)
+      :running(Run { first: @run_start, last: @today, turnings: @turnings[age] })
+    }
+  }
+}
+
+// More days make a better attempt, and then more turnings. Of two that are equal, the later wins.
+fn next_shortfall(take best: Attempt?, latest: Latest) -> Shortfall {
+  match latest {
+    :running(whole) => {
+      run = Run { ..whole, first: max(whole.first, whole.last - (required_days - 1)) }
+      is_worse = best is some(earlier)
+        and (run.days(), run.turnings) < (earlier.run.days(), earlier.run.turnings)
+      if not is_worse { best = Attempt { run } }
+    }
+    :broken(cause) => if edit best is some(attempt) and attempt.run.last + 1 == cause.day {
+      attempt.broken_by = cause
+    }
+  }
+
+  Shortfall { best, latest }
 }

@@ -1,18 +1,29 @@
-// Plays a diary with a letter for each day, from day 0: `h` is hot, `T` is hot and turned, `c` is
-// cold, `t` is turned with no reading, and `.` is a day on which nothing was logged.
-// Returns the first day of the first qualifying period.
+// Plays one day of a diary: `h` is hot, `T` is hot and turned, `c` is cold, `t` is turned with no
+// reading, and `.` is a day on which nothing was logged.
+fn Portion.play(edit self, day: Day, letter: u8) {
+  if letter == '.' { return }
+  if day > @today { @advance_to(day) }
+  if letter is 'h' | 'T' { @observe(:reading(60)) }
+  if letter == 'c' { @observe(:reading(55)) }
+  if letter is 'T' | 't' { @observe(:turning) }
+}
+
+// Returns the first day of the diary's first qualifying period. A diary begins on day 0.
 fn first_period(diary: Str) -> Day? {
   var portion = Portion.new(0)
   for day, letter in diary.bytes {
-    if letter == '.' { continue }
-    if day > portion.today { portion.advance_to(day) }
-    if letter is 'h' | 'T' { portion.observe(:reading(60)) }
-    if letter == 'c' { portion.observe(:reading(55)) }
-    if letter is 'T' | 't' { portion.observe(:turning) }
+    portion.play(day, letter)
     if portion.period_ending_today() is some(first) { return first }
   }
 
   none
+}
+
+fn shortfall(diary: Str) -> Shortfall {
+  var portion = Portion.new(0)
+  for day, letter in diary.bytes { portion.play(day, letter) }
+  portion.advance_to(diary.size)
+  portion.shortfall else panic("a day has ended")
 }
 
 test "fifteen hot days with five turnings qualify, and one fewer of either doesn't" {
@@ -48,4 +59,28 @@ test "one reading at or below 55 spoils its day, wherever it comes" {
   portion.observe(:reading(55))
   portion.observe(:reading(70))
   expect portion.heat == :cold(55)
+}
+
+test "a portion that was never hot has no best attempt" {
+  expect shortfall("c.t")
+    == Shortfall { best: none, latest: :broken(Break { day: 2, reading: none }) }
+  expect shortfall("..c").latest == :broken(Break { day: 2, reading: 55 })
+}
+
+test "the best attempt is the longest run, with what broke it" {
+  run = Run { first: 2, last: 4, turnings: 1 }
+  expect shortfall("TchThcTT").best == Attempt { run, broken_by: Break { day: 5, reading: 55 } }
+  expect shortfall("TchTh...TT").best == Attempt { run, broken_by: Break { day: 5, reading: none } }
+  expect shortfall("TchTh") == Shortfall { best: Attempt { run }, latest: :running(run) }
+}
+
+test "in a long run, the best attempt is the fifteen days with the most turnings" {
+  expect shortfall("TTTThhhhhhhhhhhhhT") == Shortfall {
+    best: Attempt { run: Run { first: 0, last: 14, turnings: 4 } },
+    latest: :running(Run { first: 0, last: 17, turnings: 2 }),
+  }
+}
+
+test "after a gap, the latest break is its last day" {
+  expect shortfall("hc...").latest == :broken(Break { day: 4, reading: none })
 }
