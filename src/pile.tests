@@ -1,0 +1,60 @@
+// Lives through whole days: `h` is hot, `T` is hot and turned, and `c` is cold.
+fn Pile.live(edit self, diary: Str) {
+  for letter in diary.bytes {
+    @observe(:reading(if letter == 'c' { 40 } else { 60 }))
+    if letter == 'T' { @observe(:turning) }
+    @advance_to(@today + 1)
+  }
+}
+
+fn pile_after(batch: BatchId, diary: Str) -> Pile {
+  var pile = Pile.fresh(batch, 0)
+  pile.live(diary)
+  pile
+}
+
+test "a pile that has qualified stays qualified as it cools" {
+  pile = pile_after(0, "cTTTTThhhhhhhhhhhhccc")
+  expect pile.passes() and pile.batches[0].periods == [1]
+}
+
+test "a late cold reading spoils the fifteenth day" {
+  var pile = pile_after(0, "TTTTThhhhhhhhh")
+  pile.observe(:reading(60))
+  pile.live("c")
+  expect not pile.passes()
+}
+
+test "fresh material in a finished pile needs fifteen days and five turnings of its own" {
+  var pile = pile_after(0, "TTTTThhhhhhhhhh")
+  pile.mix_in(Pile.fresh(1, 15))
+  pile.live("TTTTThhhhhhhhh")
+  expect not pile.passes()
+  pile.live("h")
+  expect pile.passes() and pile.batches[0].periods == [0] and pile.batches[1].periods == [15]
+}
+
+test "a period can span a merge" {
+  var pile = pile_after(0, "TTThhhh")
+  pile.mix_in(pile_after(1, "chhhTTT"))
+  pile.live("TThhhhhh")
+  expect not pile.passes()
+  pile.live("h")
+  expect pile.passes() and pile.batches[0].periods == [0] and pile.batches[1].periods == [1]
+}
+
+test "portions don't pool their turnings, even if they're of one batch" {
+  var pile = pile_after(0, "TTThhhh")
+  pile.mix_in(pile_after(each(0, 1), "hhhhTTT"))
+  pile.live("hhhhhhhh")
+  expect not pile.passes()
+}
+
+test "a piece that went cold holds back the pile that it rejoins" {
+  var warm = pile_after(0, "TTTTT"), cold = copy warm
+  warm.live("hh")
+  cold.live("ch")
+  warm.mix_in(cold)
+  warm.live("hhhhhhhh")
+  expect not warm.passes() and warm.batches[0].periods == [0]
+}
