@@ -1,0 +1,61 @@
+import ./entry as entries
+
+fn survey(lines: [Str]) -> Survey {
+  var site = Site.new()
+  for index, line in lines {
+    site.apply(entries.parse(line) else panic("no line is blank"), index + 1)
+  }
+
+  site.finish() else panic("there are lines")
+}
+
+fn mistake(lines: [Str]) -> Text {
+  _ = survey(lines) catch e { return e.message }
+  "no mistake"
+}
+
+// The batches in each standing pile.
+fn contents(lines: [Str]) -> List<Text> {
+  survey(lines).slots.filter_map((name, slot) => {
+    if slot is :standing(pile) { "{name} {pile.batches.keys().sorted()}" } else { none }
+  })
+}
+
+const start_a = "2026-05-01 start A"
+const start_b = "2026-05-01 start B"
+
+test "splits and merges carry batches along, and may keep a name" {
+  expect contents([start_a, start_b, "2026-05-02 split A into A C", "2026-05-03 merge C B into B"])
+    == ["A [0]", "B [0, 1]"]
+}
+
+test "a name that's used again has none of its old history" {
+  expect contents([start_a, "2026-05-02 split A into B C", "2026-05-02 start A"])
+    == ["A [1]", "B [0]", "C [0]"]
+}
+
+test "an entry has to name a pile that's standing" {
+  event = each("temp A 60", "turn A", "split A into X Y", "merge B A into X")
+  expect mistake([start_b, "2026-05-02 {event}"]) == "pile A hasn't been started"
+  expect mistake([start_a, "2026-05-02 split A into B C", "2026-05-02 {event}"])
+    == "pile A is gone: it was split into B, C on 2026-05-02"
+  expect mistake([start_a, start_b, "2026-05-02 merge A B into B", "2026-05-02 {event}"])
+    == "pile A is gone: it was merged into B on 2026-05-02"
+}
+
+test "no pile is replaced by another of the same name" {
+  event = each("start A", "split B into A X", "merge B C into A")
+  expect mistake([start_a, start_b, "2026-05-01 start C", "2026-05-02 {event}"])
+    == "there's already a pile named A"
+}
+
+test "dates can't go back" {
+  expect mistake([start_a, "2062-05-02 temp A 50", "2026-05-02 temp A 60"])
+    == "the log has to be in date order, but 2026-05-02 follows 2062-05-02"
+}
+
+test "a log can span the whole calendar" {
+  expect not survey(["0000-01-01 start A", "9999-12-31 temp A 60"]).passes()
+}
+
+expect Site.new().finish() is none
