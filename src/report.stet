@@ -1,0 +1,100 @@
+// Words the survey for a site manager.
+import time
+import ./material { Material }
+import ./pile { Pile }
+import ./portion {
+  Attempt, Break, Celsius, Run, Shortfall, required_days, required_turnings, threshold,
+}
+import ./site { Batch, Survey }
+
+pub fn write(survey: Survey) -> Text {
+  var piles = "", gone = "", standing = 0, passing = 0
+  for name, slot in survey.slots {
+    match slot {
+      :standing(pile) => {
+        standing += 1
+        if pile.passes() { passing += 1 }
+        piles.add("\n{describe_pile(name, pile, survey.batches)}")
+      }
+      :gone(fate) => gone.add("  {name}: {fate.describe()}\n")
+    }
+  }
+
+  var report =
+    "Passing at the end of {survey.date}: {passing} of {standing.with_noun("pile", "piles")}\n"
+  report.add(piles)
+  if not gone.is_empty() { report.add("\nJudged as part of the piles above:\n{gone}") }
+  report
+}
+
+fn describe_pile(name: Str, pile: Pile, batches: [Batch]) -> Text {
+  var text = "{name}: {if pile.passes() { "PASS" } else { "FAIL" }}\n"
+  for id in pile.batches.keys().sorted() {
+    text.add(describe_material(batches[id], pile.batches[id]))
+  }
+
+  text
+}
+
+fn describe_material(batch: Batch, material: Material) -> Text {
+  var findings = Set<Text>()  // Portions with different histories can have the same reason.
+  for first in material.periods.sorted() {
+    findings.add("qualified {date(first)} to {date(first + required_days - 1)}\n")
+  }
+
+  for portion in material.pending {
+    findings.add(describe_shortfall(portion.shortfall else panic("a survey ends its last day")))
+  }
+
+  var text = "  Material started as {batch.name} on {batch.date} (line {batch.line_number})\n"
+  for finding in findings {
+    text.add("    {if findings.size > 1 { "part " } else { "" }}{finding}")
+  }
+
+  text
+}
+
+fn describe_shortfall(shortfall: Shortfall) -> Text {
+  reason = if shortfall.best is some(best) {
+    describe_attempt(best)
+  } else {
+    "no day stayed above {degrees(threshold)}"
+  }
+
+  now = match shortfall.latest {
+    :running(run) => describe_current_run(run)
+    :broken(cause) => "no run, with {describe_break(cause)}"
+  }
+
+  "falls short: {reason}\n      now: {now}\n"
+}
+
+fn describe_attempt(attempt: Attempt) -> Text {
+  run = attempt.run
+  dates = "{date(run.first)} to {date(run.last)}"
+  if run.days() == required_days {
+    return "only {run.turnings} of {required_turnings} turnings in its best {required_days} days, {dates}"
+  }
+
+  var text = "only {run.days()} of {required_days} days in its longest run, {dates}"
+  if attempt.broken_by is some(cause) { text.add("\n      broken by {describe_break(cause)}") }
+  text
+}
+
+fn describe_current_run(run: Run) -> Text {
+  days = run.days().with_noun("day", "days")
+  turnings = run.turnings.with_noun("turning", "turnings")
+  counted = if run.days() > required_days { " in the last {required_days}" } else { "" }
+  "{days} above {degrees(threshold)} since {date(run.first)}, with {turnings}{counted}"
+}
+
+fn describe_break(cause: Break) -> Text {
+  match cause.reading {
+    some(reading) => "{degrees(reading)} on {date(cause.day)}"
+    none => "no reading on {date(cause.day)}"
+  }
+}
+
+fn degrees(reading: Celsius) -> Text { "{reading.text().without_trailing_zeros()} °C" }
+
+fn date(day: Int) -> time.Date { time.Date.from_day_number(day) }
