@@ -1,0 +1,197 @@
+// Compares the checker with a plain model of the spec, on random sites. The model keeps the whole
+// diary of every route through the splits and merges, and tries every fifteen days in it.
+import random
+import ./entry
+import ./portion { Latest }
+import ./site { Site }
+
+// Days count from 1970-01-01, and `line` is the line that started the material.
+type Route { line: Int, readings: List<(Int, Int)> = [], turnings: List<Int> = [] }
+
+fn Route.is_hot(self, day: Int) -> Bool {
+  readings = @readings.filter(((on, _)) => on == day)
+  not readings.is_empty() and readings.all(((_, value)) => value > 55)
+}
+
+fn Route.turnings_in(self, first: Int, last: Int) -> Int {
+  @turnings.count(day => first <= day <= last)
+}
+
+fn Route.qualifies(self, first: Int) -> Bool {
+  for day in first..first + 15 {
+    if not @is_hot(day) { return false }
+  }
+
+  @turnings_in(first, first + 14) >= 5
+}
+
+fn Route.first_period(self, last_day: Int) -> Int? {
+  for first in 0..=last_day {
+    if @qualifies(first) { return first }
+  }
+
+  none
+}
+
+fn Route.break_on(self, day: Int) -> Break? {
+  if @is_hot(day) { return none }
+  cold = @readings.first_where(((on, value)) => on == day and value <= 55)
+  Break { day, reading: if cold is some((_, value)) { Celsius.read("{value}") } else { none } }
+}
+
+// The hot days that end on `last`, going back no more than `limit` days.
+fn Route.run_to(self, last: Int, limit: Int) -> Run {
+  var first = last
+  while last - first + 1 < limit and @is_hot(first - 1) { first -= 1 }
+  Run { first, last, turnings: @turnings_in(max(first, last - 14), last) }
+}
+
+fn Route.shortfall(self, last_day: Int) -> Shortfall {
+  var attempts = List<Attempt>()
+  for last in 0..=last_day {
+    if not @is_hot(last) { continue }
+    broken_by = if last < last_day { @break_on(last + 1) } else { none }
+    attempts.push(Attempt { run: @run_to(last, 15), broken_by })
+  }
+
+  attempts.sort_by(each_one => (each_one.run.last - each_one.run.first, each_one.run.turnings))
+  latest: Latest = match @break_on(last_day) {
+    some(cause) => :broken(cause)
+    none => :running(@run_to(last_day, last_day + 1))
+  }
+
+  Shortfall { best: attempts.last(), latest }
+}
+
+type Model { piles: Map<Text, List<Route>> = Map(), log: List<Text> = [], last_day: Int = 0 }
+
+fn Model.note(edit self, day: Int, event: Str) {
+  @log.push("{time.Date.from_day_number(day)} {event}")
+  @last_day = day
+}
+
+fn Model.start(edit self, day: Int, name: Str) {
+  @note(day, "start {name}")
+  @piles[name] = [Route { line: @log.size }]
+}
+
+fn Model.measure(edit self, day: Int, name: Str, value: Int) {
+  @note(day, "temp {name} {value}")
+  for edit route in @piles[name] { route.readings.push((day, value)) }
+}
+
+fn Model.turn(edit self, day: Int, name: Str) {
+  @note(day, "turn {name}")
+  for edit route in @piles[name] { route.turnings.push(day) }
+}
+
+fn Model.split(edit self, day: Int, name: Str, piece: Str) {
+  @note(day, "split {name} into {piece} {name}")
+  @piles[piece] = copy @piles[name]
+}
+
+fn Model.merge(edit self, day: Int, name: Str, other: Str) {
+  @note(day, "merge {other} {name} into {name}")
+  routes = @piles.swap_remove(other) else panic("it's standing")
+  @piles[name].append(routes)
+}
+
+const names: List<Text> = ["A", "B", "C", "D"]
+
+// Starts, splits or merges a pile. The model's routes can double each time, so they're limited.
+fn Model.rearrange(edit self, edit rng: random.Rng, day: Int) {
+  name = names[rng.below(names.size)]
+  other = names[rng.below(names.size)]
+  if not @piles.has(name) {
+    if day < 8 or rng.below(10) == 0 { @start(day, name) }
+  } else if not @piles.has(other) {
+    @split(day, name, other)
+  } else if name != other and @piles[name].size + @piles[other].size <= 24 {
+    @merge(day, name, other)
+  }
+}
+
+// Most days are hot and about one in three has a turning, so that piles often only just pass or
+// only just fail. Piles are rearranged before, between and after a day's other events.
+fn random_site(seed: u64) -> Model {
+  var rng = random.new(seed), model = Model {}
+  model.start(0, "A")
+  for day in 0..15 + rng.below(30) {
+    if rng.below(100) == 0 { continue }
+    for round in 0..2 {
+      if rng.below(4) == 0 { model.rearrange(edit rng, day) }
+      for name in model.piles.keys() {
+        if rng.below(10) < 9 - round {
+          model.measure(day, name, if rng.below(90) == 0 { 54 + rng.below(2) } else { 56 })
+        }
+
+        if rng.below(6) == 0 { model.turn(day, name) }
+      }
+    }
+
+    if rng.below(4) == 0 { model.rearrange(edit rng, day) }
+  }
+
+  model
+}
+
+fn check(log: [Text]) -> Survey {
+  var site = Site.new()
+  for index, line in log {
+    site.apply(entry.parse(line) else panic("no line is blank"), index + 1)
+  }
+
+  site.finish() else panic("there are lines")
+}
+
+// All that's reported is true of some route, and no route is left unaccounted for.
+fn expect_material(material: Material, routes: [Route], last_day: Int) {
+  for first in material.periods {
+    expect routes.any(route => route.first_period(last_day) == first)
+  }
+
+  failing = routes.filter(route => route.first_period(last_day) is none)
+  shortfalls = failing.map(route => route.shortfall(last_day))
+  for portion in material.pending {
+    expect portion.shortfall is some(found) and shortfalls.has(found)
+  }
+
+  expect material.passes() == failing.is_empty()
+  if material.passes() {
+    for route in routes { expect material.periods.any(first => route.qualifies(first)) }
+  }
+}
+
+// Returns the verdicts of the piles that have more than one route.
+fn expect_agreement(model: Model) -> List<Bool> {
+  survey = check(model.log)
+  lines = write(survey).lines().map(line => copy line)
+  expect survey.slots.count((_, slot) => slot is :standing(_)) == model.piles.size
+
+  var all_pass = true, verdicts = List<Bool>()
+  for name, routes in model.piles {
+    passes = routes.all(route => route.first_period(model.last_day) is not none)
+    expect lines.has("{name}: {if passes { "PASS" } else { "FAIL" }}")
+    if not passes { all_pass = false }
+    if routes.size > 1 { verdicts.push(passes) }
+
+    :standing(pile) = survey.slots[name] else panic("{name} is standing")
+    expect Set.of(pile.batches.keys().map(id => survey.batches[id].line_number))
+      == Set.of(routes.map(route => route.line))
+    for id, material in pile.batches {
+      line = survey.batches[id].line_number
+      expect_material(material, routes.filter(route => route.line == line), model.last_day)
+    }
+  }
+
+  expect survey.passes() == all_pass
+  verdicts
+}
+
+test "random sites agree with the model" (seed: u64) { _ = expect_agreement(random_site(seed)) }
+
+test "the random sites have many merged piles that pass, and many that fail" {
+  var verdicts = List<Bool>()
+  for seed in 0..200 { verdicts.append(expect_agreement(random_site(u64(seed)))) }
+  expect verdicts.count(passes => passes) >= 30 and verdicts.count(passes => not passes) >= 30
+}
