@@ -35,5 +35,13 @@ pub fn Material.mix_in(edit self, other: Material) {
   require other.today == @today
 
   for first in other.periods { @periods.push_unique(first) }
-  @pending.extend(other.pending)
+  for portion in other.pending { keep_hindmost(edit @pending, portion) }
+}
+
+// Each split and merge can double the number of histories. But a portion that's at least as far
+// along as another can never be the one that holds the pile back, so it needn't be followed.
+fn keep_hindmost(edit pending: List<Portion>, newcomer: Portion) {
+  if pending.any(portion => portion.is_no_further_than(newcomer)) { return }
+  pending.retain(portion => not newcomer.is_no_further_than(portion))
+  pending.push(newcomer)
 }

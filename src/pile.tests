@@ -56,5 +56,28 @@ test "a piece that went cold holds back the pile that it rejoins" {
   cold.live("ch")
   warm.mix_in(cold)
   warm.live("hhhhhhhh")
-  expect not warm.passes() and warm.batches[0].periods == [0]
+  expect not warm.passes()
+  warm.live("hTTTTT")
+  expect warm.passes() and warm.batches[0].periods == [6]
+}
+
+test "splitting and merging again and again doesn't multiply the portions" {
+  var pile = Pile.fresh(0, 0)
+  for _ in 0..100 {
+    var piece = copy pile
+    pile.live("T")
+    piece.live("h")
+    pile.mix_in(piece)
+    expect pile.batches[0].pending.size == 1
+  }
+
+  expect not pile.passes()
+}
+
+test "two portions are both followed if each is behind in its own way" {
+  var pile = pile_after(0, "TTTThhhhhh")
+  pile.mix_in(pile_after(0, "cchhhhTTTT"))
+  pile.live("hhhhhT")  // This is a day too late for the first, whose first turning has expired.
+  pile.live("h")
+  expect not pile.passes() and pile.batches[0].periods == [2]
 }

@@ -65,6 +65,24 @@ pub fn Portion.period_ending_today(self) -> Day? {
   first
 }
 
+// Whether any period that this portion could yet qualify in would qualify `other` too, if the two
+// stayed together from now on.
+pub fn Portion.is_no_further_than(self, other: Portion) -> Bool {
+  require other.today == @today
+
+  if @heat is :hot and other.heat is not :hot { return false }
+  if @heat is :unread and other.heat is :cold(_) { return false }
+
+  // No such period can reach further back than this.
+  reach = min(@today - @run_start, required_days - 1)
+  if other.run_start > @today - reach { return false }
+  for age in 0..reach + 1 {
+    if other.turnings[age] < min(@turnings[age], required_turnings) { return false }
+  }
+
+  true
+}
+
 // Ends today and begins a later day. The days between the two had no reading.
 pub fn Portion.advance_to(edit self, day: Day) {
   require day > @today

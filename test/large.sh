@@ -1,0 +1,67 @@
+#!/bin/sh
+# Runs the built program, $PROGRAM, on logs far larger and more tangled than a real site's.
+set -eu
+
+# The date of day n. It knows no leap years, and there are none from 2097 to 2103.
+calendar='
+function date(n,  month) {
+  split("31 28 31 30 31 30 31 31 30 31 30 31", lengths)
+  year = 2097 + int(n / 365)
+  n %= 365
+  for (month = 1; n >= lengths[month]; month++) n -= lengths[month]
+  return sprintf("%d-%02d-%02d", year, month, n + 1)
+}'
+
+# Checks the log, and then the exit code and the report's first line.
+expect_report() {
+  code=0
+  "$PROGRAM" "$1" > report || code=$?
+  [ "$code" = "$2" ] || { echo "$1: expected exit code $2, but got $code"; exit 1; }
+  [ "$(head -n 1 report)" = "$3" ] || { echo "$1: got $(head -n 1 report)"; exit 1; }
+}
+
+# A million lines: 300 piles for seven years.
+awk "$calendar"' BEGIN {
+  for (day = 0; day < 2555; day++) {
+    today = date(day)
+    for (pile = 0; pile < 300; pile++) {
+      if (day == 0) print today, "start", pile
+      print today, "temp", pile, 60
+      if (day % (pile % 2 ? 3 : 4) == 0) print today, "turn", pile
+    }
+  }
+}' > wide.log
+expect_report wide.log 1 'Passing at the end of 2103-12-31: 150 of 300 piles'
+
+# A pile that's split and merged every day has 2^2555 histories. One of them is never turned.
+awk "$calendar"' BEGIN {
+  print date(0), "start A"
+  for (day = 0; day < 2555; day++) {
+    today = date(day)
+    print today, "split A into B C"
+    print today, "turn", day % 2 ? "B" : "C"
+    print today, "merge B C into A"
+    print today, "temp A 60"
+  }
+}' > tangled.log
+expect_report tangled.log 1 'Passing at the end of 2103-12-31: 0 of 1 pile'
+grep -q 'only 0 of 5 turnings' report
+
+# Each day's fresh material is seeded from an older pile, so each of 20 piles holds about 2,500
+# batches in the end.
+awk "$calendar"' BEGIN {
+  for (pile = 0; pile < 20; pile++) print date(0), "start", pile
+  for (day = 0; day < 2555; day++) {
+    today = date(day)
+    if (day < 2540) {
+      print today, "start fresh"
+      print today, "split", (day + 19) % 20, "into", (day + 19) % 20, "seed"
+      print today, "merge", day % 20, "fresh seed into", day % 20
+    }
+    for (pile = 0; pile < 20; pile++) {
+      print today, "temp", pile, 60
+      if (day % 3 == 0) print today, "turn", pile
+    }
+  }
+}' > seeded.log
+expect_report seeded.log 0 'Passing at the end of 2103-12-31: 20 of 20 piles'
