@@ -10,6 +10,13 @@ pub type Event =
   | split(pile: Text, pieces: List<Text>)
   | merge(piles: List<Text>, merged: Text)
 
+// Wet compost doesn't get hotter than boiling water. Such a reading is most likely in Fahrenheit
+// or has lost its decimal point, and either could turn a cold day into a hot one.
+pub fn Entry.has_doubtful_reading(self) -> Bool {
+  @event is :observe(_, observations)
+    and observations.any(observation => observation is :reading(degrees) and degrees > 100)
+}
+
 // What's wrong with a line, in words for whoever keeps the log.
 pub data Mistake { message: Text }
 

@@ -34,7 +34,11 @@ fn main() -> u8 {
   var site = Site.new(), line_number = 0
   io.reader_or_stdin(options.log.path()).each_line(line => {
     line_number += 1
-    if entry.parse(line) is some(parsed) { site.apply(parsed, line_number) }
+    parsed = entry.parse(line) else return
+    site.apply(parsed, line_number)
+    if parsed.has_doubtful_reading() {
+      io.print_error("windrow: line {line_number}: warning: is a reading above 100 really Celsius?")
+    }
   }) catch e {
     return match e {
       entry.Mistake(mistake) => complain(2, "line {line_number}: {mistake.message}")

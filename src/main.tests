@@ -81,6 +81,15 @@ test "a pile that was never hot says so" with scenarios {
   })
 }
 
+test "a reading above boiling counts, with a warning" with scenarios {
+  log = hot_pile(14, [1, 2, 3, 4, 5]) + "2026-05-15 temp A 100\n2026-05-15 temp A 60 120\n"
+  with_tool(() => {
+    outcome = run_command("-", input: log)
+    expect outcome.exit_code == 0
+    expect outcome.stderr == "windrow: line 22: warning: is a reading above 100 really Celsius?\n"
+  })
+}
+
 test "a log that can't be used gets no verdict" with scenarios {
   with_tool(() => {
     expect run_command("-", input: hot_pile(15, [1, 2, 3, 4, 5]) + "\n2026-05-15 temp a 40")
