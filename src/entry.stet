@@ -1,6 +1,6 @@
 // Reads one line of the log. Whether it makes sense for the site is the site module's business.
 import time
-import ./portion { Celsius, Observation }
+import ./history { Celsius, Observation }
 
 pub data Entry { date: time.Date, event: Event }
 

@@ -1,6 +1,7 @@
 // The material that one batch has contributed to one pile. If the batch was split and its pieces
 // were merged again, it's in several portions, which have had different histories.
-import ./portion { Day, Observation, Portion }
+import ./history { Day, Observation }
+import ./portion { Portion }
 
 pub type Material {
   pub readonly today: Day,

@@ -1,6 +1,6 @@
 // A pile is the material of one or more batches. To split a pile, copy it.
+import ./history { Day, Observation }
 import ./material { Material }
-import ./portion { Day, Observation }
 
 // A batch is the fresh material that one pile was started with.
 pub type BatchId = Size

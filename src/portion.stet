@@ -1,16 +1,13 @@
 // Follows one portion of compost, a day at a time, on its way to a qualifying period.
 
+import ./history {
+  Celsius, Day, Observation, Record, ends_by, has_cold_reading, has_qualified, has_reading, is_hot,
+  qualifies, stays_hot, turnings_in,
+}
+
 pub const required_days = 15
 pub const required_turnings = 5
 pub const threshold: Celsius = 55
-
-// Exact, and with room for all the digits that a spreadsheet exports.
-pub type Celsius = Decimal(15)
-
-// A date's day number. There's one day more than the calendar has, so that its last day can end.
-pub type Day = Int where -719_528 <= it <= 2_932_897
-
-pub type Observation = reading(Celsius) | turning
 
 // What a day's readings have shown so far. A cold day keeps its first cold reading.
 type Heat = unread | hot | cold(Celsius)
@@ -43,11 +40,30 @@ pub type Portion {
 
   // This is only for the report, and has no say in the verdict. It's none on the first day.
   pub readonly shortfall: Shortfall? = none,
-} where run_start <= today
 
-pub fn Portion.new(today: Day) -> Portion { Portion { today, run_start: today } }
+  pub readonly history: ProofOnly<List<Record>> = proof_only([]),
+} where run_start <= today
+  claim ends_by(@history, @today)
+  claim (@heat is not :unread) == has_reading(@history, @today)
+  claim (@heat is :cold(_)) == has_cold_reading(@history, @today)
+  claim stays_hot(@history, @run_start, @today) and not is_hot(@history, @run_start - 1)
+  claim every age in 0..15 {
+    @turnings[age] == turnings_in(@history, @today - age, @today)
+  }
+  // No period has been missed.
+  claim not has_qualified(@history, @today)
+
+pub fn Portion.new(today: Day) -> Portion {
+  claim result.today == today and result.history == []
+
+  Portion { today, run_start: today }
+}
 
 pub fn Portion.observe(edit self, observation: Observation) {
+  claim @today == old @today
+  claim @history == old @history + [Record { day: @today, observation }]
+
+  @history = proof_only(@history + [Record { day: @today, observation }])
   match observation {
     :reading(degrees) => if @heat is not :cold(_) {
       @heat = if degrees > threshold { :hot } else { :cold(degrees) }
@@ -86,6 +102,8 @@ pub fn Portion.is_no_further_than(self, other: Portion) -> Bool {
 // Ends today and begins a later day. The days between the two had no reading.
 pub fn Portion.advance_to(edit self, day: Day) {
   require day > @today
+  proved require not qualifies(@history, @today - 14)
+  claim @today == day and @history == old @history
 
   elapsed = day - @today
   var turnings: [Size; required_days] = [0; required_days]
@@ -95,7 +113,13 @@ pub fn Portion.advance_to(edit self, day: Day) {
 
   is_unbroken = @heat is :hot and elapsed == 1
   run_start = if is_unbroken { @run_start } else { day }
-  self = Portion { today: day, run_start, turnings, shortfall: @shortfall_before(day) }
+  self = Portion {
+    today: day,
+    run_start,
+    turnings,
+    shortfall: @shortfall_before(day),
+    history: @history,
+  }
 }
 
 // Takes account of today, and of any days without a reading between it and `day`.

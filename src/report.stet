@@ -1,10 +1,9 @@
 // Words the survey for a site manager.
 import time
+import ./history { Celsius }
 import ./material { Material }
 import ./pile { Pile }
-import ./portion {
-  Attempt, Break, Celsius, Run, Shortfall, required_days, required_turnings, threshold,
-}
+import ./portion { Attempt, Break, Run, Shortfall, required_days, required_turnings, threshold }
 import ./site { Batch, Survey }
 
 pub fn write(survey: Survey) -> Text {
