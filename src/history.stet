@@ -47,3 +47,16 @@ pub spec fn has_qualified(history: [Record], today: Int) -> Bool {
 pub spec fn ends_by(history: [Record], today: Int) -> Bool {
   every record in history { record.day <= today }
 }
+
+// Whether `behind` is no closer than `ahead` to any period that takes in today.
+pub spec fn trails(behind: [Record], ahead: [Record], today: Int) -> Bool {
+  has_cold_reading(behind, today)
+    or (not has_cold_reading(ahead, today)
+      and (not has_reading(behind, today) or has_reading(ahead, today))
+      and every first in today - 14..today + 1 {
+        if stays_hot(behind, first, today) {
+          stays_hot(ahead, first, today)
+            and min(turnings_in(behind, first, today), 5) <= turnings_in(ahead, first, today)
+        }
+      })
+}

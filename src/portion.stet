@@ -2,7 +2,7 @@
 
 import ./history {
   Celsius, Day, Observation, Record, ends_by, has_cold_reading, has_qualified, has_reading, is_hot,
-  qualifies, stays_hot, turnings_in,
+  qualifies, stays_hot, trails, turnings_in,
 }
 
 pub const required_days = 15
@@ -85,6 +85,7 @@ pub fn Portion.period_ending_today(self) -> Day? {
 // stayed together from now on.
 pub fn Portion.is_no_further_than(self, other: Portion) -> Bool {
   require other.today == @today
+  claim if result { trails(@history, other.history, @today) }
 
   if @heat is :hot and other.heat is not :hot { return false }
   if @heat is :unread and other.heat is :cold(_) { return false }
