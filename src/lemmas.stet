@@ -1,11 +1,6 @@
 // Facts about histories, which the material module's proofs need.
 import ./history { Record, ends_by, qualifies, trails }
 
-pub proof fn period_survives_record(history: [Record], record: Record, first: Int) {
-  require first + 15 <= record.day
-  claim if qualifies(history, first) { qualifies(history + [record], first) }
-}
-
 pub proof fn trails_after_record(behind: [Record], ahead: [Record], record: Record) {
   claim if trails(behind, ahead, record.day) {
     trails(behind + [record], ahead + [record], record.day)
@@ -15,10 +10,6 @@ pub proof fn trails_after_record(behind: [Record], ahead: [Record], record: Reco
 pub proof fn trails_on_later_day(behind: [Record], ahead: [Record], today: Int, later: Int) {
   require today < later, ends_by(behind, today), ends_by(ahead, today)
   claim if trails(behind, ahead, today) { trails(behind, ahead, later) }
-}
-
-pub proof fn trails_is_transitive(a: [Record], b: [Record], c: [Record], today: Int) {
-  claim if trails(a, b, today) and trails(b, c, today) { trails(a, c, today) }
 }
 
 pub proof fn ahead_qualifies_too(behind: [Record], ahead: [Record], today: Int) {

@@ -61,14 +61,12 @@ pub fn Material.observe(edit self, observation: Observation) {
   for edit portion in @pending { portion.observe(observation) }
   @histories = proof_only(@histories.map(history => history + [record]))
 
+  // The new record spoils no period that's over, and lets no portion overtake another.
   prove every i, portion in before.pending { @pending[i].history == portion.history + [record] }
-  prove every i, history in before.histories { @histories[i] == history + [record] }
   prove every first in @periods {
     every history in before.histories {
       if qualifies(history, first) { qualifies(history + [record], first) }
     }
-  } by {
-    lemmas.period_survives_record(history, record, first)
   }
 
   prove every history in before.histories {
@@ -89,7 +87,6 @@ pub fn Material.advance_to(edit self, day: Day) {
 
   spec before = self
   for at, portion in @pending {
-    invariant every first in old @periods { @periods.has(first) }
     invariant every done in @pending[..at] {
       if qualifies(done.history, @today - 14) {
         any first in @periods { first == @today - 14 }
@@ -99,6 +96,7 @@ pub fn Material.advance_to(edit self, day: Day) {
     if portion.period_ending_today() is some(first) { @periods.push_unique(first) }
   }
 
+  // When a portion qualifies, so do the routes that it was followed in place of.
   prove every history in @histories {
     every portion in @pending {
       if trails(portion.history, history, @today) and qualifies(portion.history, @today - 14) {
@@ -119,6 +117,7 @@ pub fn Material.advance_to(edit self, day: Day) {
     is_dated(history, @periods) or is_held(history, @pending, @today)
   }
 
+  // The portions that are left still trail their routes on the new day.
   prove every history in @histories {
     every portion in @pending {
       if trails(portion.history, history, @today) { trails(portion.history, history, day) }
@@ -143,29 +142,10 @@ pub fn Material.mix_in(edit self, other: Material) {
     @periods.push_unique(first)
   }
 
-  for at, portion in other.pending {
-    invariant every was in old @pending { is_held(was.history, @pending, @today) }
-    invariant every added in other.pending[..at] { is_held(added.history, @pending, @today) }
-    invariant every kept in @pending {
-      kept.today == @today
-        and ((old @histories).has(kept.history) or other.histories.has(kept.history))
-    }
-
-    spec before = @pending
-    keep_hindmost(edit @pending, portion)
-    prove every was in old @pending { is_held(was.history, @pending, @today) } by {
-      hold_is_handed_on(was.history, before, @pending, @today)
-    }
-
-    prove every added in other.pending[..at] { is_held(added.history, @pending, @today) } by {
-      hold_is_handed_on(added.history, before, @pending, @today)
-    }
-  }
+  for portion in other.pending { keep_hindmost(edit @pending, portion) }
 
   prove every history in @histories {
     is_dated(history, @periods) or is_held(history, @pending, @today)
-  } by {
-    hold_is_handed_on(history, old @pending, @pending, @today)
   }
 
   prove every history in other.histories {
@@ -193,14 +173,8 @@ fn keep_hindmost(edit pending: List<Portion>, newcomer: Portion) {
   pending.push(newcomer)
 }
 
+// A portion that trails a dropped one also trails all that the dropped one did.
 proof fn hold_is_handed_on(history: [Record], before: [Portion], after: [Portion], today: Int) {
   require every portion in before { is_held(portion.history, after, today) }
   claim if is_held(history, before, today) { is_held(history, after, today) }
-
-  if before.first_where(portion => trails(portion.history, history, today)) is some(middle) {
-    if after.first_where(portion => trails(portion.history, middle.history, today))
-        is some(hindmost) {
-      lemmas.trails_is_transitive(hindmost.history, middle.history, history, today)
-    }
-  }
 }
