@@ -18,3 +18,19 @@
 5. A merged pile passes only if every portion in it qualifies along its own history. Portions never
    pool their days or their turnings, so fresh material never passes in under fifteen days.
 6. No line of the log is skipped or guessed at. A log with a mistake gets no verdict.
+
+## Other rules
+- A portion's period is its earliest one. It can span a split or a merge.
+- The days on which a pile is started, split or merged count like any others.
+- A reason gives the portion's longest run, or its fifteen hot days with the most turnings. A tie
+  goes to the one with more turnings, and then to the latest.
+- If pieces of one batch are merged again before they qualify, a piece that's at least as far along
+  as another isn't listed separately. Any period that's later reported for the slower one holds for
+  both, though the other may have qualified sooner.
+- Only standing piles get a verdict, in the order that the log first names them. Those that were
+  split or merged away are listed at the end, unless their name was used again.
+- A reading above 100 counts as hot, with a warning on standard error, since it may be Fahrenheit.
+- Readings are exact, with up to 15 decimal places. One with more, or beyond ±9,223, is a mistake.
+- Names are case-sensitive. A name can't be `into`, begin with `#` or hold a control character.
+- A comment begins at a word that begins with `#`. The log is UTF-8, with LF or CR LF line ends.
+- A log with no piles is a mistake, and not a pass.
