@@ -69,6 +69,53 @@ test "a piece that missed a reading is reported as part of its batch" with scena
   with_tool(() => { expect run_command("-", input: log).stdout.contains(reasons) })
 }
 
+// The report's PASS and FAIL lines.
+fn verdicts(report: Str) -> List<Text> {
+  report.lines().filter_map(line => {
+    if line.ends_with(": PASS") or line.ends_with(": FAIL") { copy line } else { none }
+  })
+}
+
+test "fresh material holds back a merge, wherever it's named" with scenarios {
+  piles = each("Fresh A B C", "A Fresh B C", "A B Fresh C", "A B C Fresh")
+  log = hot_pile(15, [1, 2, 3, 4, 5]) + """
+    2026-05-15 split A into A B
+    2026-05-15 split A into A C
+    2026-05-15 start Fresh
+    2026-05-15 merge {piles} into All
+    """
+  with_tool(() => {
+    outcome = run_command("-", input: log)
+    expect outcome.exit_code == 1 and verdicts(outcome.stdout) == ["All: FAIL"]
+    expect outcome.stdout.contains("Material started as Fresh")
+  })
+}
+
+test "each piece of a split has the whole history, and then one of its own" with scenarios {
+  pieces = ["B", "C", "D", "E"]
+  cold = pieces[each(0..4)]
+  var log = hot_pile(14, [1, 2, 3, 4, 5]) + "2026-05-14 split A into B C D E\n"
+  for piece in pieces {
+    log.add("2026-05-15 temp {piece} {if piece == cold { 55 } else { 60 }}\n")
+  }
+
+  with_tool(() => {
+    outcome = run_command("-", input: log)
+    expect outcome.exit_code == 1
+    expect verdicts(outcome.stdout)
+      == pieces.map(piece => "{piece}: {if piece == cold { "FAIL" } else { "PASS" }}")
+  })
+}
+
+test "a cold reading spoils its day, wherever it is on its line" with scenarios {
+  readings = each("55 60 61 62", "60 55 61 62", "60 61 55 62", "60 61 62 55")
+  log = hot_pile(14, [1, 2, 3, 4, 5]) + "2026-05-15 temp A {readings}"
+  with_tool(() => {
+    outcome = run_command("-", input: log)
+    expect outcome.exit_code == 1 and outcome.stdout.contains("broken by 55 °C on 2026-05-15")
+  })
+}
+
 test "a pile that was never hot says so" with scenarios {
   reason = """
         falls short: no day stayed above 55 °C
