@@ -75,9 +75,9 @@ fn Model.start(edit self, day: Int, name: Str) {
   @piles[name] = [Route { line: @log.size }]
 }
 
-fn Model.measure(edit self, day: Int, name: Str, value: Int) {
-  @note(day, "temp {name} {value}")
-  for edit route in @piles[name] { route.readings.push((day, value)) }
+fn Model.measure(edit self, day: Int, name: Str, values: [Int]) {
+  @note(day, "temp {name} {values.map(value => "{value}").join(" ")}")
+  for edit route in @piles[name] { route.readings.append(values.map(value => (day, value))) }
 }
 
 fn Model.turn(edit self, day: Int, name: Str) {
@@ -85,30 +85,53 @@ fn Model.turn(edit self, day: Int, name: Str) {
   for edit route in @piles[name] { route.turnings.push(day) }
 }
 
-fn Model.split(edit self, day: Int, name: Str, piece: Str) {
-  @note(day, "split {name} into {piece} {name}")
-  @piles[piece] = copy @piles[name]
+fn Model.split(edit self, day: Int, name: Str, pieces: [Text]) {
+  @note(day, "split {name} into {pieces.join(" ")}")
+  routes = @piles.swap_remove(name) else panic("it's standing")
+  for piece in pieces { @piles[piece] = routes }
 }
 
-fn Model.merge(edit self, day: Int, name: Str, other: Str) {
-  @note(day, "merge {other} {name} into {name}")
-  routes = @piles.swap_remove(other) else panic("it's standing")
-  @piles[name].append(routes)
+fn Model.merge(edit self, day: Int, sources: [Text], merged: Str) {
+  @note(day, "merge {sources.join(" ")} into {merged}")
+  var routes = List<Route>()
+  for name in sources {
+    routes.append(@piles.swap_remove(name) else panic("it's standing"))
+  }
+
+  @piles[merged] = routes
 }
 
-const names: List<Text> = ["A", "B", "C", "D"]
+const names: List<Text> = ["A", "B", "C", "D", "E"]
 
-// Starts, splits or merges a pile. The model's routes can double each time, so they're limited.
+// Two or more of the choices, in any order.
+fn pick_several(edit rng: random.Rng, take choices: List<Text>) -> List<Text> {
+  rng.shuffle(edit choices)
+  choices.truncate(2 + rng.below(choices.size - 1))
+  choices
+}
+
+// Starts, splits or merges piles. The model's routes can multiply each time, so they're limited.
 fn Model.rearrange(edit self, edit rng: random.Rng, day: Int) {
   name = names[rng.below(names.size)]
-  other = names[rng.below(names.size)]
+  free = names.filter(other => not @piles.has(other))
   if not @piles.has(name) {
     if day < 8 or rng.below(10) == 0 { @start(day, name) }
-  } else if not @piles.has(other) {
-    @split(day, name, other)
-  } else if name != other and @piles[name].size + @piles[other].size <= 24 {
-    @merge(day, name, other)
+  } else if @piles.size == 1 or (not free.is_empty() and rng.below(3) == 0) {
+    @split(day, name, pick_several(edit rng, free + [name]))
+  } else {
+    sources = pick_several(edit rng, @piles.keys())
+    targets = sources + free
+    if sources.sum(source => @piles[source].size) <= 24 {
+      @merge(day, sources, targets[rng.below(targets.size)])
+    }
   }
+}
+
+// One to four readings, of which a single one is sometimes too cold.
+fn random_readings(edit rng: random.Rng) -> List<Int> {
+  var values = List.filled(1 + rng.below(4), 56)
+  if rng.below(90) == 0 { values[rng.below(values.size)] = 54 + rng.below(2) }
+  values
 }
 
 // Most days are hot and about one in three has a turning, so that piles often only just pass or
@@ -121,10 +144,7 @@ fn random_site(seed: u64) -> Model {
     for round in 0..2 {
       if rng.below(4) == 0 { model.rearrange(edit rng, day) }
       for name in model.piles.keys() {
-        if rng.below(10) < 9 - round {
-          model.measure(day, name, if rng.below(90) == 0 { 54 + rng.below(2) } else { 56 })
-        }
-
+        if rng.below(10) < 9 - round { model.measure(day, name, random_readings(edit rng)) }
         if rng.below(6) == 0 { model.turn(day, name) }
       }
     }
@@ -194,4 +214,13 @@ test "the random sites have many merged piles that pass, and many that fail" {
   var verdicts = List<Bool>()
   for seed in 0..200 { verdicts.append(expect_agreement(random_site(u64(seed)))) }
   expect verdicts.count(passes => passes) >= 30 and verdicts.count(passes => not passes) >= 30
+}
+
+test "the random sites often merge and split three or more piles at once" {
+  var lines = List<Text>()
+  for seed in 0..200 { lines.append(random_site(u64(seed)).log) }
+
+  // Besides those piles, a line has a date, a verb, `into` and one more name.
+  verb = each("merge", "split")
+  expect lines.count(line => line.contains(verb) and line.words().count() >= 3 + 4) >= 100
 }
