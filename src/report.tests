@@ -63,7 +63,12 @@ fn Route.shortfall(self, last_day: Int) -> Shortfall {
   Shortfall { best: attempts.last(), latest }
 }
 
-type Model { piles: Map<Text, List<Route>> = Map(), log: List<Text> = [], last_day: Int = 0 }
+type Model {
+  piles: Map<Text, List<Route>> = Map(),
+  fates: Map<Text, Text> = Map(),  // How each name last came to an end.
+  log: List<Text> = [],
+  last_day: Int = 0,
+}
 
 fn Model.note(edit self, day: Int, event: Str) {
   @log.push("{time.Date.from_day_number(day)} {event}")
@@ -89,6 +94,7 @@ fn Model.split(edit self, day: Int, name: Str, pieces: [Text]) {
   @note(day, "split {name} into {pieces.join(" ")}")
   routes = @piles.swap_remove(name) else panic("it's standing")
   for piece in pieces { @piles[piece] = routes }
+  @fates[name] = "split into {pieces.join(", ")} on {time.Date.from_day_number(day)}"
 }
 
 fn Model.merge(edit self, day: Int, sources: [Text], merged: Str) {
@@ -99,6 +105,9 @@ fn Model.merge(edit self, day: Int, sources: [Text], merged: Str) {
   }
 
   @piles[merged] = routes
+  for name in sources {
+    @fates[name] = "merged into {merged} on {time.Date.from_day_number(day)}"
+  }
 }
 
 const names: List<Text> = ["A", "B", "C", "D", "E"]
@@ -182,16 +191,59 @@ fn expect_material(material: Material, routes: [Route], last_day: Int) {
   }
 }
 
+// The names in the order that the log first has them.
+fn Model.names_in_order(self) -> List<Text> {
+  words = @log.flat_map(line => line.words().map(word => copy word))
+  Set.of(words.filter(word => names.has(word))).keys()
+}
+
+// The report's entry for the batch that `line` started. Which of its portions are listed is the
+// checker's choice, and `expect_material` judges that.
+fn Model.batch_entry(self, line: Int, material: Material) -> Text {
+  [started, _, name] = @log[line - 1].words().list() else panic("it's a start line")
+  periods = material.periods.sorted().map(first => {
+    "qualified {time.Date.from_day_number(first)} to {time.Date.from_day_number(first + 14)}\n"
+  })
+
+  reasons = material.pending.filter_map(portion => portion.shortfall).map(describe_shortfall)
+  findings = Set.of(periods + reasons).keys()
+  prefix = if findings.size == 1 { "    " } else { "    part " }
+  "  Material started as {name} on {started} (line {line})\n{prefix}{findings.join(prefix)}"
+}
+
+// The whole report, with every verdict, pile and batch taken from the model.
+fn Model.report(self, survey: Survey) -> Text {
+  var body = "", gone = "", passing = 0
+  for name in @names_in_order() {
+    routes = @piles.get(name) else {
+      gone.add("  {name}: {@fates[name]}\n")
+      continue
+    }
+
+    passes = routes.all(route => route.first_period(@last_day) is not none)
+    if passes { passing += 1 }
+    body.add("\n{name}: {if passes { "PASS" } else { "FAIL" }}\n")
+    :standing(pile) = survey.slots[name] else panic("{name} is standing")
+    for line in Set.of(routes.map(route => route.line)).keys().sorted() {
+      id = survey.batches.find_where(batch => batch.line_number == line) else panic("it started")
+      body.add(@batch_entry(line, pile.batches[id]))
+    }
+  }
+
+  if not gone.is_empty() { body.add("\nJudged as part of the piles above:\n{gone}") }
+  piles = @piles.size.with_noun("pile", "piles")
+  "Passing at the end of {time.Date.from_day_number(@last_day)}: {passing} of {piles}\n{body}"
+}
+
 // Returns the verdicts of the piles that have more than one route.
 fn expect_agreement(model: Model) -> List<Bool> {
   survey = check(model.log)
-  lines = write(survey).lines().map(line => copy line)
+  expect write(survey) == model.report(survey)
   expect survey.slots.count((_, slot) => slot is :standing(_)) == model.piles.size
 
   var all_pass = true, verdicts = List<Bool>()
   for name, routes in model.piles {
     passes = routes.all(route => route.first_period(model.last_day) is not none)
-    expect lines.has("{name}: {if passes { "PASS" } else { "FAIL" }}")
     if not passes { all_pass = false }
     if routes.size > 1 { verdicts.push(passes) }
 
