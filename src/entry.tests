@@ -32,6 +32,19 @@ test "a reading has to be a number" {
     == "expected degrees Celsius such as 61.5, but found '{word}'"
 }
 
+test "a reading is exact, or else it's refused" {
+  expect event("temp A 55.000000000000001 9223 -9223")
+    == :observe("A", [:reading(55.000000000000001), :reading(9223), :reading(-9223)])
+  word = each("55.0000000000000001", "54.9999999999999999", "9224", "-9224")
+  expect mistake("2026-05-01 temp A {word}")
+    == "expected degrees Celsius such as 61.5, but found '{word}'"
+}
+
+test "a reading above 100 is doubtful, wherever it is on its line" {
+  readings = each("100.1 60 60", "60 100.1 60", "60 60 100.1")
+  expect parse("2026-05-01 temp A {readings}")?.has_doubtful_reading() == true
+}
+
 test "an event with the wrong words is refused" {
   expect mistake(each("2026-05-01", "2026-05-01 water A"))
     == "expected start, temp, turn, split or merge after the date"
@@ -44,6 +57,7 @@ test "an event with the wrong words is refused" {
 
 test "names that would mislead are refused" {
   expect mistake("2026-05-01 merge A A into B") == "pile A is listed twice"
+  expect mistake("2026-05-01 merge A B C A into D") == "pile A is listed twice"
   expect mistake("2026-05-01 split A into B B") == "pile B is listed twice"
   expect mistake("2026-05-01 split A into B into C") == "'into' can't be the name of a pile"
   expect mistake("2026-05-01 start A\u{1b}") == "the name 'A\u{1b}' has a control character in it"

@@ -137,6 +137,15 @@ test "a reading above boiling counts, with a warning" with scenarios {
   })
 }
 
+test "a line that gets a warning still counts in full" with scenarios {
+  log = hot_pile(14, [1, 2, 3, 4, 5])
+  with_tool(() => {
+    expect run_command("-", input: log + "2026-05-15 temp A 131").exit_code == 0
+    expect run_command("-", input: log + "2026-05-15 temp A 131 54.25").stdout
+      .contains("broken by 54.25 °C on 2026-05-15")
+  })
+}
+
 test "a log that can't be used gets no verdict" with scenarios {
   with_tool(() => {
     expect run_command("-", input: hot_pile(15, [1, 2, 3, 4, 5]) + "\n2026-05-15 temp a 40")
@@ -145,6 +154,14 @@ test "a log that can't be used gets no verdict" with scenarios {
       == CommandResult { exit_code: 2, stderr: "windrow: the log has no piles\n" }
     expect run_command("x")
       == CommandResult { exit_code: 2, stderr: "windrow: \"x\": no such file or folder\n" }
+  })
+}
+
+test "a line that can't be read is never skipped" with scenarios {
+  log = hot_pile(15, [1, 2, 3, 4, 5]) + "2026-05-15 temp A 4O\n2026-05-15 temp A 60\n"
+  message = "windrow: line 22: expected degrees Celsius such as 61.5, but found '4O'\n"
+  with_tool(() => {
+    expect run_command("-", input: log) == CommandResult { exit_code: 2, stderr: message }
   })
 }
 

@@ -34,6 +34,10 @@ test "a name that's used again has none of its old history" {
     == ["A [1]", "B [0]", "C [0]"]
 }
 
+test "names are case-sensitive" {
+  expect contents([start_b, "2026-05-01 start b"]) == ["B [0]", "b [1]"]
+}
+
 test "an entry has to name a pile that's standing" {
   event = each("temp A 60", "turn A", "split A into X Y", "merge B A into X")
   expect mistake([start_b, "2026-05-02 {event}"]) == "pile A hasn't been started"
@@ -43,8 +47,14 @@ test "an entry has to name a pile that's standing" {
     == "pile A is gone: it was merged into B on 2026-05-02"
 }
 
+test "every pile in a merge has to be standing" {
+  piles = each("X A B", "A X B", "A B X")
+  expect mistake([start_a, start_b, "2026-05-02 merge {piles} into Y"])
+    == "pile X hasn't been started"
+}
+
 test "no pile is replaced by another of the same name" {
-  event = each("start A", "split B into A X", "merge B C into A")
+  event = each("start A", "split B into A X", "split B into X Y A", "merge B C into A")
   expect mistake([start_a, start_b, "2026-05-01 start C", "2026-05-02 {event}"])
     == "there's already a pile named A"
 }
@@ -52,6 +62,8 @@ test "no pile is replaced by another of the same name" {
 test "dates can't go back" {
   expect mistake([start_a, "2062-05-02 temp A 50", "2026-05-02 temp A 60"])
     == "the log has to be in date order, but 2026-05-02 follows 2062-05-02"
+  expect mistake([start_a, "2026-04-30 start B"])
+    == "the log has to be in date order, but 2026-04-30 follows 2026-05-01"
 }
 
 test "a log can span the whole calendar" {
