@@ -4,11 +4,13 @@ import ./history { Celsius, Observation }
 
 pub data Entry { date: time.Date, event: Event }
 
+pub type Names = List<Text> where it.size >= 2
+
 pub type Event =
   | start(pile: Text)
   | observe(pile: Text, observations: List<Observation>)
-  | split(pile: Text, pieces: List<Text>)
-  | merge(piles: List<Text>, merged: Text)
+  | split(pile: Text, pieces: Names)
+  | merge(piles: Names, merged: Text)
 
 // Wet compost doesn't get hotter than boiling water. Such a reading is most likely in Fahrenheit
 // or has lost its decimal point, and either could turn a cold day into a hot one.

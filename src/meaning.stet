@@ -1,0 +1,63 @@
+// What a log says has happened, worked out from its entries alone. The claims judge the site by
+// these definitions, so they share none of its code.
+import ./entry { Entry, Event }
+import ./history { Day, Observation, Record }
+
+// Batches are numbered from 0, in the order that they were started.
+pub spec fn batch_count(log: [Entry]) -> Int { log.count(entry => entry.event is :start(_)) }
+
+// Whether the event leaves a new pile under this name.
+pub spec fn makes(event: Event, name: Str) -> Bool {
+  match event {
+    :start(pile) => pile == name
+    :observe(_, _) => false
+    :split(_, pieces) => any piece in pieces { piece == name }
+    :merge(_, merged) => merged == name
+  }
+}
+
+// Whether the event puts an end to the pile that had this name.
+pub spec fn ends(event: Event, name: Str) -> Bool {
+  match event {
+    :start(_) | :observe(_, _) => false
+    :split(pile, _) => pile == name
+    :merge(piles, _) => any pile in piles { pile == name }
+  }
+}
+
+pub spec fn is_standing(log: [Entry], name: Str) -> Bool {
+  last = log.last() else return false
+  makes(last.event, name) or (is_standing(log[..log.size - 1], name) and not ends(last.event, name))
+}
+
+// Whether the entry can come next: it's in date order, the piles that it needs are standing, and it
+// puts no pile in the place of another.
+pub spec fn can_follow(log: [Entry], entry: Entry) -> Bool {
+  (log.last() is not some(last) or last.date.day_number() <= entry.date.day_number())
+    and match entry.event {
+      :start(pile) => not is_standing(log, pile)
+      :observe(pile, _) => is_standing(log, pile)
+      :split(pile, pieces) => is_standing(log, pile)
+        and every piece in pieces { piece == pile or not is_standing(log, piece) }
+      :merge(piles, merged) => (every pile in piles { is_standing(log, pile) })
+        and (ends(entry.event, merged) or not is_standing(log, merged))
+    }
+}
+
+pub spec fn records(observations: [Observation], day: Day) -> [Record] {
+  observations.map(observation => Record { day, observation })
+}
+
+// The history of each route by which the batch has reached the pile that now has this name.
+pub spec fn routes(log: [Entry], name: Str, batch: Int) -> [[Record]] {
+  last = log.last() else return []
+  before = log[..log.size - 1]
+  match last.event {
+    :start(pile) if pile == name => if batch == batch_count(before) { [[]] } else { [] }
+    :observe(pile, observations) if pile == name => routes(before, name, batch)
+      .map(history => history + records(observations, last.date.day_number()))
+    :split(pile, _) if makes(last.event, name) => routes(before, pile, batch)
+    :merge(piles, merged) if merged == name => piles.flat_map(pile => routes(before, pile, batch))
+    else => if ends(last.event, name) { [] } else { routes(before, name, batch) }
+  }
+}
