@@ -1,7 +1,7 @@
 // What a log says has happened, worked out from its entries alone. The claims judge the site by
 // these definitions, so they share none of its code.
 import ./entry { Entry, Event }
-import ./history { Day, Observation, Record }
+import ./history { Day, Observation, Record, has_qualified }
 
 // Batches are numbered from 0, in the order that they were started.
 pub spec fn batch_count(log: [Entry]) -> Int { log.count(entry => entry.event is :start(_)) }
@@ -59,5 +59,23 @@ pub spec fn routes(log: [Entry], name: Str, batch: Int) -> [[Record]] {
     :split(pile, _) if makes(last.event, name) => routes(before, pile, batch)
     :merge(piles, merged) if merged == name => piles.flat_map(pile => routes(before, pile, batch))
     else => if ends(last.event, name) { [] } else { routes(before, name, batch) }
+  }
+}
+
+// Piles are judged when the log's last day has ended, and so on the day after it.
+pub spec fn judgment_day(log: [Entry]) -> Int {
+  if log.last() is some(last) { last.date.day_number() + 1 } else { 0 }
+}
+
+// Whether every portion of the pile has qualified along its own history.
+pub spec fn pile_passes(log: [Entry], name: Str) -> Bool {
+  every batch: Size {
+    every history in routes(log, name, batch) { has_qualified(history, judgment_day(log)) }
+  }
+}
+
+pub spec fn site_passes(log: [Entry]) -> Bool {
+  not log.is_empty() and every name: Text {
+    if is_standing(log, name) { pile_passes(log, name) }
   }
 }

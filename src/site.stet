@@ -1,7 +1,9 @@
 // Applies the log's entries to the site's piles, in the order that they were written.
 import time
 import ./entry { Entry, Mistake }
-import ./meaning { batch_count, can_follow, is_standing, routes }
+import ./meaning {
+  batch_count, can_follow, is_standing, judgment_day, pile_passes, routes, site_passes,
+}
 import ./pile { BatchId }
 import ./yard { Slots, histories, none_is_after, stands }
 
@@ -21,7 +23,21 @@ pub type Site {
   claim if @last_date is some(date) { none_is_after(@slots, date.day_number()) }
 
 // The site at the end of the log's last day.
-pub data Survey { date: time.Date, batches: List<Batch>, slots: Slots }
+pub type Survey {
+  pub readonly date: time.Date,
+  pub readonly batches: List<Batch>,
+  pub readonly slots: Slots,
+  pub readonly log: ProofOnly<List<Entry>>,
+}
+  claim @log.last()?.date == @date
+  claim agrees(@slots, @log)
+
+  // Each pile's own verdict is the one that the log gives it.
+  claim every name, slot in @slots {
+    if slot is :standing(pile) {
+      pile.today == judgment_day(@log) and pile.passes() == pile_passes(@log, name)
+    }
+  }
 
 // Whether these are the piles that the log leaves, each with just the histories that it gives them.
 spec fn agrees(slots: Slots, log: [Entry]) -> Bool {
@@ -62,14 +78,16 @@ pub fn Site.apply(edit self, entry: Entry, line_number: Int) {
 
 // Ends the log's last day. Returns none if the log had no entries.
 pub fn Site.finish(take self) -> Survey? {
-  date = try @last_date
-  for _, edit slot in @slots {
-    if edit slot is :standing(pile) { pile.advance_to(date.day_number() + 1) }
-  }
+  claim if result is some(survey) { survey.log == old @log } else { old @log == [] }
 
-  Survey { date, batches: @batches, slots: @slots }
+  date = try @last_date
+  var slots = take @slots
+  yard.advance_all(edit slots, date.day_number() + 1)
+  Survey { date, batches: @batches, slots, log: @log }
 }
 
 pub fn Survey.passes(self) -> Bool {
+  claim result == site_passes(@log)
+
   @slots.all((_, slot) => slot is not :standing(pile) or pile.passes())
 }

@@ -163,6 +163,21 @@ pub fn merge(edit slots: Slots, names: Names, into: Str, date: time.Date) {
   slots[into] = :standing(merged)
 }
 
+pub fn advance_all(edit slots: Slots, day: Day) {
+  proved require none_is_after(slots, day)
+  claim every _, slot in slots { slot is not :standing(pile) or pile.today == day }
+  claim every name: Text { stands(slots, name) == stands(old slots, name) }
+  claim every name: Text {
+    every batch: BatchId {
+      histories(slots, name, batch) == histories(old slots, name, batch)
+    }
+  }
+
+  for _, edit slot in slots {
+    if edit slot is :standing(pile) { pile.advance_to(day) }
+  }
+}
+
 fn standing(slots: Slots, name: Str) -> edit Pile fails Mistake {
   edit slot = slots.get(name) else fail Mistake { message: "pile {name} hasn't been started" }
   match edit slot {
