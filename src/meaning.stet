@@ -44,6 +44,11 @@ pub spec fn can_follow(log: [Entry], entry: Entry) -> Bool {
     }
 }
 
+pub spec fn is_valid(log: [Entry]) -> Bool {
+  last = log.last() else return true
+  is_valid(log[..log.size - 1]) and can_follow(log[..log.size - 1], last)
+}
+
 pub spec fn records(observations: [Observation], day: Day) -> [Record] {
   observations.map(observation => Record { day, observation })
 }
@@ -75,7 +80,7 @@ pub spec fn pile_passes(log: [Entry], name: Str) -> Bool {
 }
 
 pub spec fn site_passes(log: [Entry]) -> Bool {
-  not log.is_empty() and every name: Text {
+  log.size > 0 and every name: Text {
     if is_standing(log, name) { pile_passes(log, name) }
   }
 }

@@ -1,8 +1,9 @@
 // Applies the log's entries to the site's piles, in the order that they were written.
 import time
 import ./entry { Entry, Mistake }
+import ./guarantees
 import ./meaning {
-  batch_count, can_follow, is_standing, judgment_day, pile_passes, routes, site_passes,
+  batch_count, can_follow, is_standing, is_valid, judgment_day, pile_passes, routes, site_passes,
 }
 import ./pile { BatchId }
 import ./yard { Slots, histories, none_is_after, stands }
@@ -18,7 +19,7 @@ pub type Site {
   pub readonly log: ProofOnly<List<Entry>> = proof_only([]),  // The entries that were applied.
 }
   claim @last_date == @log.last()?.date
-  claim @batches.size == batch_count(@log)
+  claim is_valid(@log) and @batches.size == batch_count(@log)
   claim agrees(@slots, @log)
   claim if @last_date is some(date) { none_is_after(@slots, date.day_number()) }
 
@@ -30,7 +31,13 @@ pub type Survey {
   pub readonly log: ProofOnly<List<Entry>>,
 }
   claim @log.last()?.date == @date
+  claim is_valid(@log) and @batches.size == batch_count(@log)
   claim agrees(@slots, @log)
+
+  // Every batch that was ever started is in a standing pile, and so gets judged.
+  claim every batch in 0..@batches.size {
+    any _, slot in @slots { slot is :standing(pile) and pile.batches.has(batch) }
+  }
 
   // Each pile's own verdict is the one that the log gives it.
   claim every name, slot in @slots {
@@ -80,6 +87,10 @@ pub fn Site.apply(edit self, entry: Entry, line_number: Int) {
 pub fn Site.finish(take self) -> Survey? {
   claim if result is some(survey) { survey.log == old @log } else { old @log == [] }
 
+  prove every batch in 0..@batches.size { guarantees.is_on_site(@log, batch) } by {
+    guarantees.no_batch_leaves_the_site(@log, batch)
+  }
+
   date = try @last_date
   var slots = take @slots
   yard.advance_all(edit slots, date.day_number() + 1)
@@ -88,6 +99,15 @@ pub fn Site.finish(take self) -> Survey? {
 
 pub fn Survey.passes(self) -> Bool {
   claim result == site_passes(@log)
+
+  // No site passes while anything that was started on it is less than fifteen days old.
+  claim if result {
+    every entry in @log {
+      if entry.event is :start(_) { entry.date.day_number() + 14 <= @date.day_number() }
+    }
+  } by {
+    guarantees.fresh_material_never_passes(@log)
+  }
 
   @slots.all((_, slot) => slot is not :standing(pile) or pile.passes())
 }
