@@ -71,7 +71,7 @@ fn parse_name(word: Str) -> Text {
     fail Mistake { message: "'into' can't be the name of a pile" }
   }
 
-  if word.char_list().any(char => char.is_unsafe_to_print()) {
+  if word.chars.any(char => char.is_unsafe_to_print()) {
     fail Mistake { message: "the name '{word}' has a control character in it" }
   }
 

@@ -5,7 +5,8 @@
 import cli
 import io
 import system
-import ./entry
+import ./entry { Entry }
+import ./meaning { is_valid, site_passes }
 import ./report
 import ./site { Site }
 
@@ -29,19 +30,68 @@ fn complain(exit_code: u8, message: Str) -> u8 {
   io.report(exit_code, "windrow: {system.unquoted_line(message)}")
 }
 
-fn main() -> u8 {
-  options = cli.read<Options>("windrow") catch e { return cli.report(e) }
-  var site = Site.new(), line_number = 0
-  io.reader_or_stdin(options.log.path()).each_line(line => {
+// The entries in the lines that have been parsed so far.
+spec fn entries_read() -> [Entry] {
+  entry.parse.calls.flat_map(call => if call.result is some(some(parsed)) { [parsed] } else { [] })
+}
+
+// A mistake's message begins with its line number.
+fn read_site(path: Path?) -> Site {
+  // Each line is parsed once, as it was read, up to the end of the input.
+  claim before entry.parse(line) {
+    last io.Reader.read_line returned some(read) and read == line
+  }
+
+  claim if succeeds {
+    last io.Reader.read_line returned none
+      and entry.parse.calls.size == io.Reader.read_line.calls.size - 1
+  }
+
+  claim if succeeds { entry.parse never failed and result.log == entries_read() }
+  claim if fails entry.Mistake(_) { entry.parse failed _ or not is_valid(entries_read()) }
+
+  var input = io.reader_or_stdin(path), site = Site.new(), line_number = 0
+  while input.read_line() is some(line) {
+    invariant entry.parse.calls.size == io.Reader.read_line.calls.size
+    invariant entry.parse never failed and site.log == entries_read()
+
     line_number += 1
-    parsed = entry.parse(line) else return
-    site.apply(parsed, line_number)
-    if parsed.has_doubtful_reading() {
-      io.print_error("windrow: line {line_number}: warning: is a reading above 100 really Celsius?")
+    read_entry(edit site, line, line_number) catch mistake {
+      fail entry.Mistake { message: "line {line_number}: {mistake.message}" }
     }
-  }) catch e {
+  }
+
+  site
+}
+
+fn read_entry(edit site: Site, line: [u8], line_number: Int) {
+  parsed = entry.parse(line) else return
+  site.apply(parsed, line_number)
+  if parsed.has_doubtful_reading() {
+    io.print_error("windrow: line {line_number}: warning: is a reading above 100 really Celsius?")
+  }
+}
+
+// Prints the log's report, and returns the exit code.
+fn judge(path: Path?) -> u8 {
+  // There's only a verdict on a log that was read to its end, and has no mistake.
+  claim if result <= 1 {
+    read_site never failed and entry.parse never failed and is_valid(entries_read())
+  }
+
+  claim if result <= 1 { (result == 0) == site_passes(entries_read()) }
+  claim if result <= 1 {
+    any Site.finish(_) returned some(survey) {
+      survey.log == entries_read() and io.printed() == report.write(survey)
+    }
+  }
+
+  // Any log that has entries and no mistake gets a verdict, unless reading or writing fails.
+  claim result <= 1 or read_site failed _ or entries_read() == [] or io.write_stdout failed _
+
+  site = read_site(path) catch e {
     return match e {
-      entry.Mistake(mistake) => complain(2, "line {line_number}: {mistake.message}")
+      entry.Mistake(mistake) => complain(2, mistake.message)
       io.Error(reason) => complain(2, "{reason}")
     }
   }
@@ -52,4 +102,12 @@ fn main() -> u8 {
   }
 
   if survey.passes() { 0 } else { 1 }
+}
+
+fn main() -> u8 {
+  claim cli.read<Options> failed _
+    or (judge.calls.size == 1 and last judge returned code and code == result)
+
+  options = cli.read<Options>("windrow") catch e { return cli.report(e) }
+  judge(options.log.path())
 }
