@@ -22,8 +22,41 @@ pub fn Entry.has_doubtful_reading(self) -> Bool {
 // What's wrong with a line, in words for whoever keeps the log.
 pub data Mistake { message: Text }
 
+// The line's words, up to any comment.
+spec fn words_of(line: [u8]) -> [List<u8>] {
+  words = line.word_list()
+  words[..words.find_where(word => word.first() == '#') else words.size]
+}
+
+// Whether the event has all that the words say, in their order, and nothing else.
+spec fn spells(words: [List<u8>], event: Event) -> Bool {
+  match event {
+    :start(pile) => words == ["start", pile]
+    :observe(pile, observations) => (words == ["turn", pile] and observations == [:turning])
+      or (words.size == 2 + observations.size
+        and words[..2] == ["temp", pile]
+        and every at, observation in observations { spells_reading(words[2 + at], observation) })
+    :split(pile, pieces) => words == ["split", pile, "into"] + pieces
+    :merge(piles, merged) => words == ["merge"] + piles + ["into", merged]
+  }
+}
+
+spec fn spells_reading(word: [u8], observation: Observation) -> Bool {
+  observation is :reading(degrees) and word.utf8() is some(text) and Celsius.read(text) == degrees
+}
+
 // Returns none for a line that's blank or only a comment.
 pub fn parse(line: [u8]) -> Entry? {
+  // No word is skipped or guessed at.
+  claim if succeeds {
+    words = words_of(line)
+    if result is some(entry) {
+      words.size > 0 and time.Date.parse(words[0]) == entry.date and spells(words[1..], entry.event)
+    } else {
+      words.size == 0
+    }
+  }
+
   text = line.utf8() else fail Mistake { message: "this isn't UTF-8 text" }
 
   // Some editors end lines with CR alone. A comment would then hide all the lines after it.
@@ -41,6 +74,8 @@ pub fn parse(line: [u8]) -> Entry? {
 }
 
 fn parse_event(words: [Str]) -> Event {
+  claim if succeeds { spells(words, result) }
+
   match words {
     ["start", pile] => :start(parse_name(pile))
     ["start", ..] => fail expected("start PILE")
@@ -79,6 +114,8 @@ fn parse_name(word: Str) -> Text {
 }
 
 fn parse_names(words: [Str]) -> List<Text> {
+  claim if succeeds { result == words }
+
   var names = Set<Text>()
   for word in words {
     if names.has(word) { fail Mistake { message: "pile {word} is listed twice" } }
