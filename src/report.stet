@@ -2,31 +2,80 @@
 import time
 import ./history { Celsius }
 import ./material { Material }
+import ./meaning { is_standing, pile_passes }
 import ./pile { Pile }
 import ./portion { Attempt, Break, Run, Shortfall, required_days, required_turnings, threshold }
 import ./site { Batch, Survey }
 
+spec fn heading(name: Str, passes: Bool) -> [u8] {
+  name.bytes + if passes { ": PASS\n".bytes } else { ": FAIL\n".bytes }
+}
+
+spec fn lists(report: [u8], name: Str, passes: Bool) -> Bool {
+  any at in 0..report.size { appears_at(report, "\n".bytes + heading(name, passes), at) }
+}
+
+proof fn stays_listed(before: [u8], text: [u8], after: [u8], name: Str, passes: Bool) {
+  claim if lists(text, name, passes) { lists(before + text + after, name, passes) }
+
+  part = "\n".bytes + heading(name, passes)
+  prove every at in 0..text.size {
+    if appears_at(text, part, at) { appears_at(before + text + after, part, before.size + at) }
+  }
+}
+
 pub fn write(survey: Survey) -> Text {
+  // Every standing pile is listed, with the verdict that the log gives it.
+  claim every name: Text {
+    if is_standing(survey.log, name) { lists(result, name, pile_passes(survey.log, name)) }
+  }
+
   var piles = "", gone = "", standing = 0, passing = 0
   for name, slot in survey.slots {
+    invariant every done: Text {
+      if is_standing(survey.log, done) and not _rest.has(done) {
+        lists(piles, done, pile_passes(survey.log, done))
+      }
+    }
+
     match slot {
       :standing(pile) => {
         standing += 1
         if pile.passes() { passing += 1 }
-        piles.add("\n{describe_pile(name, pile, survey.batches)}")
+        section = "\n{describe_pile(name, pile, survey.batches)}"
+        prove appears_at(section, "\n".bytes + heading(name, pile_passes(survey.log, name)), 0)
+        proof stays_listed(piles, section, [], name, pile_passes(survey.log, name))
+        prove every done: Text {
+          if lists(piles, done, pile_passes(survey.log, done)) {
+            lists(piles + section, done, pile_passes(survey.log, done))
+          }
+        } by {
+          stays_listed([], piles, section, done, pile_passes(survey.log, done))
+        }
+
+        piles.add(section)
       }
       :gone(fate) => gone.add("  {name}: {fate.describe()}\n")
     }
   }
 
-  var report =
+  summary =
     "Passing at the end of {survey.date}: {passing} of {standing.with_noun("pile", "piles")}\n"
-  report.add(piles)
-  if not gone.is_empty() { report.add("\nJudged as part of the piles above:\n{gone}") }
-  report
+  footer = if gone.is_empty() { "" } else { "\nJudged as part of the piles above:\n{gone}" }
+  prove every name: Text {
+    if is_standing(survey.log, name) {
+      lists(summary + piles + footer, name, pile_passes(survey.log, name))
+    }
+  } by {
+    stays_listed(summary, piles, footer, name, pile_passes(survey.log, name))
+  }
+
+  summary + piles + footer
 }
 
 fn describe_pile(name: Str, pile: Pile, batches: [Batch]) -> Text {
+  claim heading(name, pile.passes()).is_prefix_of(result.bytes)
+
   var text = "{name}: {if pile.passes() { "PASS" } else { "FAIL" }}\n"
   for id in pile.batches.keys().sorted() {
     text.add(describe_material(batches[id], pile.batches[id]))

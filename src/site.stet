@@ -2,6 +2,7 @@
 import time
 import ./entry { Entry, Mistake }
 import ./guarantees
+import ./history { qualifies }
 import ./meaning {
   batch_count, can_follow, is_standing, is_valid, judgment_day, pile_passes, routes, site_passes,
 }
@@ -43,6 +44,17 @@ pub type Survey {
   claim every name, slot in @slots {
     if slot is :standing(pile) {
       pile.today == judgment_day(@log) and pile.passes() == pile_passes(@log, name)
+    }
+  }
+
+  // Each period that's given for a batch is a real one, on a route that the log gives that batch.
+  claim every name, slot in @slots {
+    if slot is :standing(pile) {
+      every batch, material in pile.batches {
+        every first in material.periods {
+          any history in routes(@log, name, batch) { qualifies(history, first) }
+        }
+      }
     }
   }
 
