@@ -144,6 +144,7 @@ pub fn Material.mix_in(edit self, other: Material) {
 
   for portion in other.pending { keep_hindmost(edit @pending, portion) }
 
+  // No route of either side has been forgotten.
   prove every history in @histories {
     is_dated(history, @periods) or is_held(history, @pending, @today)
   }

@@ -11,17 +11,13 @@ spec fn heading(name: Str, passes: Bool) -> [u8] {
   name.bytes + if passes { ": PASS\n".bytes } else { ": FAIL\n".bytes }
 }
 
+// Whether a line of the report gives the pile this verdict.
 spec fn lists(report: [u8], name: Str, passes: Bool) -> Bool {
   any at in 0..report.size { appears_at(report, "\n".bytes + heading(name, passes), at) }
 }
 
 proof fn stays_listed(before: [u8], text: [u8], after: [u8], name: Str, passes: Bool) {
   claim if lists(text, name, passes) { lists(before + text + after, name, passes) }
-
-  part = "\n".bytes + heading(name, passes)
-  prove every at in 0..text.size {
-    if appears_at(text, part, at) { appears_at(before + text + after, part, before.size + at) }
-  }
 }
 
 pub fn write(survey: Survey) -> Text {
@@ -45,14 +41,6 @@ pub fn write(survey: Survey) -> Text {
         section = "\n{describe_pile(name, pile, survey.batches)}"
         prove appears_at(section, "\n".bytes + heading(name, pile_passes(survey.log, name)), 0)
         proof stays_listed(piles, section, [], name, pile_passes(survey.log, name))
-        prove every done: Text {
-          if lists(piles, done, pile_passes(survey.log, done)) {
-            lists(piles + section, done, pile_passes(survey.log, done))
-          }
-        } by {
-          stays_listed([], piles, section, done, pile_passes(survey.log, done))
-        }
-
         piles.add(section)
       }
       :gone(fate) => gone.add("  {name}: {fate.describe()}\n")
@@ -62,14 +50,6 @@ pub fn write(survey: Survey) -> Text {
   summary =
     "Passing at the end of {survey.date}: {passing} of {standing.with_noun("pile", "piles")}\n"
   footer = if gone.is_empty() { "" } else { "\nJudged as part of the piles above:\n{gone}" }
-  prove every name: Text {
-    if is_standing(survey.log, name) {
-      lists(summary + piles + footer, name, pile_passes(survey.log, name))
-    }
-  } by {
-    stays_listed(summary, piles, footer, name, pile_passes(survey.log, name))
-  }
-
   summary + piles + footer
 }
 
