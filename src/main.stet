@@ -39,7 +39,9 @@ spec fn entries_read() -> [Entry] {
 fn read_site(path: Path?) -> Site {
   // Each line is parsed once, as it was read, up to the end of the input.
   claim before entry.parse(line) {
-    last io.Reader.read_line returned some(read) and read == line
+    last io.Reader.read_line returned some(read)
+      and read == line
+      and entry.parse.calls.size == io.Reader.read_line.calls.size - 1
   }
 
   claim if succeeds {
@@ -76,7 +78,7 @@ fn read_entry(edit site: Site, line: [u8], line_number: Int) {
 fn judge(path: Path?) -> u8 {
   // There's only a verdict on a log that was read to its end, and has no mistake.
   claim if result <= 1 {
-    read_site never failed and entry.parse never failed and is_valid(entries_read())
+    read_site returned _ and entry.parse never failed and is_valid(entries_read())
   }
 
   claim if result <= 1 { (result == 0) == site_passes(entries_read()) }

@@ -165,6 +165,14 @@ test "a line that can't be read is never skipped" with scenarios {
   })
 }
 
+test "a command line that can't be used gets no verdict" with scenarios {
+  arguments = each("", "site.log site.log", "--quiet site.log")
+  with_tool(() => {
+    outcome = run_command(arguments)
+    expect outcome.exit_code == 2 and outcome.stdout == ""
+  })
+}
+
 test "the help shows the log's format" with scenarios {
   with_tool(() => {
     expect run_command("--help").stdout.contains("merge B C into D")
