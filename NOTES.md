@@ -18,6 +18,8 @@
 5. A merged pile passes only if every portion in it qualifies along its own history. Portions never
    pool their days or their turnings, so fresh material never passes in under fifteen days.
 6. No line of the log is skipped or guessed at. A log with a mistake gets no verdict.
+7. No material leaves the site. Whatever was started is in a standing pile, and is judged there.
+8. A log gets exit code 0 only if every standing pile passes.
 
 ## Other rules
 - A portion's period is its earliest one. It can span a split or a merge.

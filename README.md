@@ -47,14 +47,48 @@ line number, and then there's no verdict.
 
 ## What's proved, and what's tested
 
-Proved, for any sequence of readings, turnings and merges that a pile is given:
+The proofs run from the lines that are read to the exit code, and hold for a log of any size.
+
+**Reading the log**
+- A verdict is only given once every line has been read, and each of its entries has been applied in
+  order. A line that can't be parsed, or an entry that's refused, means that there's no verdict.
+- An entry has all the words of its line, up to any comment: every reading, every piece of a split
+  and every pile in a merge. Only a line that's blank or all comment gives no entry.
+- An entry is refused exactly when its date goes back, a pile that it needs isn't standing, or it
+  would put a new pile in the place of a standing one.
+
+**Following the material**
+- A reading or a turning reaches every portion of the pile that it names, and no other. Each piece
+  of a split has the whole history, and a merged pile has the histories of all that went into it.
+- No material leaves the site. Every portion is always in a standing pile, with all of its history,
+  and no standing pile is empty.
+
+**The verdict**
 - A pile passes if and only if every portion in it has, along its own history, fifteen consecutive
   days that each have a reading and none at or below 55 °C, with five turnings inside those days.
 - Each period that's found is such a period for some portion of that material. If the material
   passes, each of its portions qualifies in one of the periods found.
-- Merging keeps every portion's history, and the merged pile passes at that moment only if all the
-  piles that went into it did. Nothing passes until all of it has fifteen days of history.
+- A merged pile passes at that moment only if all the piles that went into it did. The site never
+  passes before the fifteenth day of the last pile that was started.
+- The report has a line with each standing pile's name and its true PASS or FAIL.
+- Given a log, the exit code is 0 only if every standing pile passes, and 1 only if one doesn't. If
+  its lines all parse, and it has entries and none is refused, then it's one of those two, unless
+  reading or writing fails.
 
-Only tested: reading the log, giving each event to the right pile, copying a pile when it's split,
-the reasons for falling short, and the printed report and exit code. The tests compare verdicts,
-periods and reasons with a plain model on random sites, and run logs of up to a million lines.
+**Where the proofs stop.** They judge the code by the definitions in
+[src/history.stet](src/history.stet) and [src/meaning.stet](src/meaning.stet), so those are the
+files to read against the spec. They rely on Stet's library to cut the input into lines and words,
+and to read dates and numbers. They're about runs that finish. Indexes, arithmetic and a few
+preconditions are checked at run time where the compiler can't prove them, and a failed check ends
+the program with code 101.
+
+**Only tested**
+- That a well-formed line is accepted, that a misleading name isn't, and the wording and line
+  numbers of mistakes and warnings.
+- That a period is the portion's earliest, and the reasons for falling short.
+- The rest of the report: the printed dates, the batches, the counts, the order, and that it has no
+  other lines.
+- The command line, and which of codes 2 and 3 is given.
+
+The tests compare verdicts, periods, reasons and the printed report with a plain model, on random
+sites whose splits and merges take up to five piles. They also run logs of up to a million lines.
