@@ -165,6 +165,14 @@ test "a line that can't be read is never skipped" with scenarios {
   })
 }
 
+test "a comment doesn't hide the line after a line separator" with scenarios {
+  log = hot_pile(15, [1, 2, 3, 4, 5]) + "# After the rain:\u{2028}2026-05-15 temp A 40\n"
+  message = "windrow: line 22: lines have to end with LF or CR LF, not U+2028\n"
+  with_tool(() => {
+    expect run_command("-", input: log) == CommandResult { exit_code: 2, stderr: message }
+  })
+}
+
 test "a command line that can't be used gets no verdict" with scenarios {
   arguments = each("", "site.log site.log", "--quiet site.log")
   with_tool(() => {
