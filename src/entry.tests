@@ -1,3 +1,5 @@
+import unicode
+
 fn event(words: Str) -> Event? { parse("2026-05-01 {words}")?.event }
 
 fn mistake(line: [u8]) -> Text {
@@ -66,4 +68,44 @@ test "names that would mislead are refused" {
 test "text that can't be read as lines is refused" {
   expect mistake([0xff]) == "this isn't UTF-8 text"
   expect mistake("# note\r2026-05-01 temp A 40") == "lines have to end with LF or CR LF, not CR"
+}
+
+fn all_chars_where(is_wanted: fn(Char) -> Bool) -> List<Char> {
+  var chars = List<Char>()
+  for code in 0..=0x10ffff {
+    if Char.of(u32(code)) is some(char) and is_wanted(char) { chars.push(char) }
+  }
+
+  chars
+}
+
+// Whether Unicode has the character as white space that doesn't just move along the line.
+fn starts_new_line(char: Char) -> Bool {
+  char.is_space() and char != '\t' and unicode.category(char) is not :space_separator
+}
+
+const sample_entries: List<Text> = [
+  "2026-05-01 start A",
+  "2026-05-01 temp A 61.5 40",
+  "2026-05-01 turn A",
+  "2026-05-01 split A into B C",
+  "2026-05-01 merge D E into F",
+]
+
+test "two lines are never read as one, whichever line break is between them" {
+  line_breaks = all_chars_where(starts_new_line)
+  for first in sample_entries + [""] {
+    for comment in ["", " #", " # note "] {
+      for line_break in line_breaks {
+        for second in sample_entries {
+          expect parse("{first}{comment}{line_break}{second}") fails Mistake { .. }
+        }
+      }
+    }
+  }
+}
+
+test "a comment can hold any character that stays on its line" {
+  comment = all_chars_where(char => not starts_new_line(char)).map(char => "{char}").join("")
+  expect event("turn A # {comment}") == :observe("A", [:turning])
 }
