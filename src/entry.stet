@@ -58,11 +58,7 @@ pub fn parse(line: [u8]) -> Entry? {
   }
 
   text = line.utf8() else fail Mistake { message: "this isn't UTF-8 text" }
-
-  // Some editors end lines with CR alone. A comment would then hide all the lines after it.
-  if text.has('\r') {
-    fail Mistake { message: "lines have to end with LF or CR LF, not CR" }
-  }
+  check_is_one_line(text)
 
   all_words = text.words().list()
   words = all_words[..all_words.find_where(word => word.starts_with("#")) else all_words.size]
@@ -72,6 +68,20 @@ pub fn parse(line: [u8]) -> Entry? {
 
   Entry { date, event: parse_event(words[1..]) }
 }
+
+// The log is only cut at LF, but some editors write other line breaks. What follows one would look
+// like a line of its own, and yet be hidden by a comment or taken for pieces of a split.
+fn check_is_one_line(text: Str) {
+  for char in text.chars {
+    if char is '\n'..='\r' | '\u{85}' | '\u{2028}' | '\u{2029}' {
+      found = if char == '\r' { "CR" } else { code_point(char) }
+      fail Mistake { message: "lines have to end with LF or CR LF, not {found}" }
+    }
+  }
+}
+
+// Names a character that can't be seen, as in U+2028.
+fn code_point(char: Char) -> Text { "U+{Int(char).hex(4).upper_ascii()}" }
 
 fn parse_event(words: [Str]) -> Event {
   claim if succeeds { spells(words, result) }
