@@ -173,6 +173,22 @@ test "a comment doesn't hide the line after a line separator" with scenarios {
   })
 }
 
+test "a no-break space before a comment doesn't turn its words into piles" with scenarios {
+  log = hot_pile(15, [1, 2, 3, 4, 5]) + "2026-05-15 split A into B C\u{a0}# sold on\n"
+  message = "windrow: line 22: the name 'C\u{a0}#' has U+00A0 in it, which can't be seen\n"
+  with_tool(() => {
+    expect run_command("-", input: log) == CommandResult { exit_code: 2, stderr: message }
+  })
+}
+
+test "an invisible character doesn't give one name both PASS and FAIL" with scenarios {
+  log = hot_pile(15, [1, 2, 3, 4, 5]) + "2026-05-15 start A\u{200b}\n"
+  message = "windrow: line 22: the name 'A\u{200b}' has U+200B in it, which can't be seen\n"
+  with_tool(() => {
+    expect run_command("-", input: log) == CommandResult { exit_code: 2, stderr: message }
+  })
+}
+
 test "a command line that can't be used gets no verdict" with scenarios {
   arguments = each("", "site.log site.log", "--quiet site.log")
   with_tool(() => {
