@@ -109,3 +109,25 @@ test "a comment can hold any character that stays on its line" {
   comment = all_chars_where(char => not starts_new_line(char)).map(char => "{char}").join("")
   expect event("turn A # {comment}") == :observe("A", [:turning])
 }
+
+// Whether the character looks like a plain space or like nothing, without being a space or a tab.
+fn is_unseen(char: Char) -> Bool {
+  char != ' ' and (unicode.category(char) is :space_separator or unicode.is_default_ignorable(char))
+}
+
+test "an entry never holds a character that can't be seen" {
+  unseen = all_chars_where(is_unseen)
+  for line in sample_entries {
+    for at in 0..=line.size {
+      for char in unseen {
+        expect parse("{line[..at]}{char}{line[at..]}") fails Mistake { .. }
+      }
+    }
+  }
+}
+
+test "a name can hold any character that can be seen" {
+  seen = all_chars_where(char => unicode.is_printable(char) and char != ' ' and not is_unseen(char))
+  name = seen.map(char => "{char}").join("")
+  expect event("start {name}") == :start(name)
+}
