@@ -33,7 +33,8 @@
   split or merged away are listed at the end, unless their name was used again.
 - A reading above 100 counts as hot, with a warning on standard error, since it may be Fahrenheit.
 - Readings are exact, with up to 15 decimal places. One with more, or beyond ±9,223, is a mistake.
-- Names are case-sensitive. A name can't be `into`, begin with `#` or hold a control character.
+- Names are case-sensitive. A name can't be `into`, begin with `#`, or hold a control character or
+  one that can't be seen, such as a no-break or zero-width space.
 - A comment begins at a word that begins with `#`. The log is UTF-8, with LF or CR LF line ends.
   Any other line break, such as CR, a form feed or U+2028, is a mistake, even in a comment.
 - A log with no piles is a mistake, and not a pass.

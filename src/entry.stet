@@ -1,5 +1,6 @@
 // Reads one line of the log. Whether it makes sense for the site is the site module's business.
 import time
+import unicode
 import ./history { Celsius, Observation }
 
 pub data Entry { date: time.Date, event: Event }
@@ -116,8 +117,17 @@ fn parse_name(word: Str) -> Text {
     fail Mistake { message: "'into' can't be the name of a pile" }
   }
 
-  if word.chars.any(char => char.is_unsafe_to_print()) {
-    fail Mistake { message: "the name '{word}' has a control character in it" }
+  for char in word.chars {
+    if char.is_unsafe_to_print() {
+      fail Mistake { message: "the name '{word}' has a control character in it" }
+    }
+
+    // One name could then look like another, or like two names, or like the start of a comment.
+    if char.is_space() or unicode.is_default_ignorable(char) {
+      fail Mistake {
+        message: "the name '{word}' has {code_point(char)} in it, which can't be seen",
+      }
+    }
   }
 
   word
