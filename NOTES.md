@@ -1,12 +1,35 @@
 # Notes
 
 ## Open questions about the spec
+- **Should a reading above 100 count as hot?** It does, with a warning on standard error and nothing
+  in the report. So a day whose only reading is 120 (°F, which is 49 °C) or a probe's error code of
+  999 can complete a pass. Refusing the log would be safer, but would also refuse a pile that really
+  was that hot. A Fahrenheit reading from 56 to 100 can't be told from Celsius, and gets no warning.
 - **Is the period exactly fifteen days?** Some regulations count turnings over a hot run of fifteen
   days *or longer*. The spec says fifteen, so five turnings have to fall inside one fifteen-day
   stretch. A longer run with its turnings spread more widely fails. This is the stricter reading.
 - **Does a pass last?** The spec doesn't say that cooling undoes one, and finished compost always
   cools. So a portion that has qualified stays qualified, and merging finished piles passes at once.
-- **Do two turnings on one day count as two?** The spec sets no spacing, so they do.
+- **Do two turnings on one day count as two?** The spec sets no spacing, so they do. Five on one
+  day are enough, and a `turn` line that's entered twice by accident counts twice, with no warning.
+  Counting one a day would be stricter.
+- **May a pass rest on days that haven't ended?** The program never looks at the clock. A log that's
+  dated in the future can pass. So can one that's checked on the morning of the fifteenth day,
+  though a cold reading that afternoon would undo it. It could refuse, or warn of, such dates.
+- **Should a line that seems to hold a second entry be refused?** If a line's ending is lost, as when
+  two files are joined, a comment hides the next entry, and a split takes its words for more pieces.
+  `split A into B C 2026-05-15 start F` gives F the history of A, and so perhaps a pass. Refusing
+  such lines would also refuse some comments that quote an entry.
+- **Does every piece need its own reason?** If pieces of one batch are merged again before they
+  qualify, one that's at least as far along as another then, in its current run and turnings, may
+  not be listed. The verdict is the same, and any period reported for the slower piece holds for
+  both. But the reason may be true of just one piece, without saying "part": "only 14 of 15 days"
+  can hide a piece that had far fewer, or one that has since qualified. In a tie, the pile that's
+  named first in the merge gives the reason. Following every piece could double the work at each
+  merge.
+- **Should the report list every period of every batch?** It does, which is long if piles keep
+  seeding each other. Twenty piles, with a new batch and five transfers a day, give some 760,000
+  lines after a year. It could give just the first and last period of each batch.
 
 ## Rules that must always hold
 1. Compost passes only after fifteen consecutive days above 55 °C, with at least five turnings
@@ -26,13 +49,10 @@
 - The days on which a pile is started, split or merged count like any others.
 - A reason gives the portion's longest run, or its fifteen hot days with the most turnings. A tie
   goes to the one with more turnings, and then to the latest.
-- If pieces of one batch are merged again before they qualify, a piece that's at least as far along
-  as another isn't listed separately. Any period that's later reported for the slower one holds for
-  both, though the other may have qualified sooner.
 - Only standing piles get a verdict, in the order that the log first names them. Those that were
   split or merged away are listed at the end, unless their name was used again.
-- A reading above 100 counts as hot, with a warning on standard error, since it may be Fahrenheit.
-- Readings are exact, with up to 15 decimal places. One with more, or beyond ±9,223, is a mistake.
+- Readings are exact, and may have an exponent, as in `6.1e1`. One that needs more than 15 decimal
+  places, or is beyond ±9,223, is a mistake.
 - Names are case-sensitive. A name can't be `into`, begin with `#`, or hold a control character or
   one that can't be seen, such as a no-break or zero-width space.
 - A comment begins at a word that begins with `#`. The log is UTF-8, with LF or CR LF line ends.
