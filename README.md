@@ -77,7 +77,8 @@ The proofs run from the lines that are read to the exit code, and hold for a log
 
 **Where the proofs stop.** They judge the code by the definitions in
 [src/history.stet](src/history.stet) and [src/meaning.stet](src/meaning.stet), so those are the
-files to read against the spec. They rely on Stet's library to cut the input into lines and words,
+files to read against the spec. The log's format is defined in [src/entry.stet](src/entry.stet).
+The proofs rely on Stet's library to cut the input into lines at LF and into words at ASCII spaces,
 and to read dates and numbers. They're about runs that finish. Indexes, arithmetic and a few
 preconditions are checked at run time where the compiler can't prove them, and a failed check ends
 the program with code 101.
@@ -85,10 +86,12 @@ the program with code 101.
 **Only tested**
 - That a well-formed line is accepted, that a misleading name isn't, and the wording and line
   numbers of mistakes and warnings.
+- That no other kind of line break or space can hide an entry, or change what one says.
 - That a period is the portion's earliest, and the reasons for falling short.
 - The rest of the report: the printed dates, the batches, the counts, the order, and that it has no
   other lines.
-- The command line, and which of codes 2 and 3 is given.
+- The command line, that the log which is read is the one that it names, and which of codes 2 and 3
+  is given.
 
 The tests compare verdicts, periods, reasons and the printed report with a plain model, on random
 sites whose splits and merges take up to five piles. They also run logs of up to a million lines.
