@@ -128,6 +128,15 @@ test "a pile that was never hot says so" with scenarios {
   })
 }
 
+test "an impossible reading doesn't complete a pass" with scenarios {
+  (readings, impossible) = each(("999", "999"), ("120", "120"), ("60 100.01 61", "100.01"))
+  log = hot_pile(14, [1, 4, 7, 10, 13]) + "2026-05-15 temp A {readings}\n"
+  message = "windrow: line 21: a reading can't be above 100 °C, but found '{impossible}'\n"
+  with_tool(() => {
+    expect run_command("-", input: log) == CommandResult { exit_code: 2, stderr: message }
+  })
+}
+
 test "a reading above boiling counts, with a warning" with scenarios {
   log = hot_pile(14, [1, 2, 3, 4, 5]) + "2026-05-15 temp A 100\n2026-05-15 temp A 60 120\n"
   with_tool(() => {
