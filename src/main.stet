@@ -6,7 +6,7 @@ import cli
 import io
 import system
 import ./entry { Entry }
-import ./meaning { is_valid, site_passes }
+import ./meaning { is_plausible, is_valid, site_passes }
 import ./report
 import ./site { Site }
 
@@ -86,6 +86,11 @@ fn judge(path: Path?) -> u8 {
     any Site.finish(_) returned some(survey) {
       survey.log == entries_read() and io.printed() == report.write(survey)
     }
+  }
+
+  // No verdict is ever given on a log with a reading above 100.
+  claim if result <= 1 {
+    every parsed in entries_read() { is_plausible(parsed) }
   }
 
   // Any log that has entries and no mistake gets a verdict, unless reading or writing fails.

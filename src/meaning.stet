@@ -6,6 +6,12 @@ import ./history { Day, Observation, Record, has_qualified }
 // Batches are numbered from 0, in the order that they were started.
 pub spec fn batch_count(log: [Entry]) -> Int { log.count(entry => entry.event is :start(_)) }
 
+// Whether none of the entry's readings is hotter than boiling water.
+pub spec fn is_plausible(entry: Entry) -> Bool {
+  entry.event is not :observe(_, observations)
+    or every observation in observations { observation is not :reading(degrees) or degrees <= 100 }
+}
+
 // Whether the event leaves a new pile under this name.
 pub spec fn makes(event: Event, name: Str) -> Bool {
   match event {
