@@ -1,10 +1,6 @@
 # Notes
 
 ## Open questions about the spec
-- **Should a reading above 100 count as hot?** It does, with a warning on standard error and nothing
-  in the report. So a day whose only reading is 120 (°F, which is 49 °C) or a probe's error code of
-  999 can complete a pass. Refusing the log would be safer, but would also refuse a pile that really
-  was that hot. A Fahrenheit reading from 56 to 100 can't be told from Celsius, and gets no warning.
 - **Is the period exactly fifteen days?** Some regulations count turnings over a hot run of fifteen
   days *or longer*. The spec says fifteen, so five turnings have to fall inside one fifteen-day
   stretch. A longer run with its turnings spread more widely fails. This is the stricter reading.
@@ -43,6 +39,7 @@
 6. No line of the log is skipped or guessed at. A log with a mistake gets no verdict.
 7. No material leaves the site. Whatever was started is in a standing pile, and is judged there.
 8. A log gets exit code 0 only if every standing pile passes.
+9. No verdict is ever given on a log with a reading above 100.
 
 ## Other rules
 - A portion's period is its earliest one. It can span a split or a merge.
@@ -52,7 +49,7 @@
 - Only standing piles get a verdict, in the order that the log first names them. Those that were
   split or merged away are listed at the end, unless their name was used again.
 - Readings are exact, and may have an exponent, as in `6.1e1`. One that needs more than 15 decimal
-  places, or is beyond ±9,223, is a mistake.
+  places, or is below -9,223, is a mistake.
 - Names are case-sensitive. A name can't be `into`, begin with `#`, or hold a control character or
   one that can't be seen, such as a no-break or zero-width space.
 - A comment begins at a word that begins with `#`. The log is UTF-8, with LF or CR LF line ends.

@@ -39,6 +39,8 @@ line number, and then there's no verdict.
   alone, and one after it counts for everything in the merged pile.
 - A day counts for a portion if it has a reading that day, in any pile that it was in, and all of
   those readings are above 55.
+- A reading above 100 is a mistake, and exactly 100 is hot. A Fahrenheit reading of 100 or less
+  can't be told from Celsius.
 - A name is one word. A split or a merge ends the piles that go into it, but may reuse their names.
   To add fresh material to A, log `start F` and then `merge A F into A`.
 - Piles are judged at the end of the log's last day. A portion that has qualified stays qualified.
@@ -54,6 +56,7 @@ The proofs run from the lines that are read to the exit code, and hold for a log
   order. A line that can't be parsed, or an entry that's refused, means that there's no verdict.
 - An entry has all the words of its line, up to any comment: every reading, every piece of a split
   and every pile in a merge. Only a line that's blank or all comment gives no entry.
+- No verdict is given on a log with a reading above 100.
 - An entry is refused exactly when its date goes back, a pile that it needs isn't standing, or it
   would put a new pile in the place of a standing one.
 

@@ -1,7 +1,7 @@
 // Reads one line of the log. Whether it makes sense for the site is the site module's business.
 import time
 import unicode
-import ./history { Celsius, Observation }
+import ./history { Celsius, Observation, Reading }
 
 pub data Entry { date: time.Date, event: Event }
 
@@ -12,13 +12,6 @@ pub type Event =
   | observe(pile: Text, observations: List<Observation>)
   | split(pile: Text, pieces: Names)
   | merge(piles: Names, merged: Text)
-
-// Wet compost doesn't get hotter than boiling water. Such a reading is most likely in Fahrenheit
-// or has lost its decimal point, and either could turn a cold day into a hot one.
-pub fn Entry.has_doubtful_reading(self) -> Bool {
-  @event is :observe(_, observations)
-    and observations.any(observation => observation is :reading(degrees) and degrees > 100)
-}
 
 // What's wrong with a line, in words for whoever keeps the log.
 pub data Mistake { message: Text }
@@ -106,10 +99,16 @@ fn parse_event(words: [Str]) -> Event {
 fn expected(form: Str) -> Mistake { Mistake { message: "expected 'DATE {form}'" } }
 
 fn parse_reading(word: Str) -> Observation {
+  // No other number is refused, however low.
+  claim succeeds == (Celsius.read(word) is some(number) and number <= 100)
+
   degrees = Celsius.read(word)
     else fail Mistake { message: "expected degrees Celsius such as 61.5, but found '{word}'" }
 
-  :reading(degrees)
+  reading = Reading.of(degrees)
+    else fail Mistake { message: "a reading can't be above 100 °C, but found '{word}'" }
+
+  :reading(reading)
 }
 
 fn parse_name(word: Str) -> Text {

@@ -35,16 +35,22 @@ test "a reading has to be a number" {
 }
 
 test "a reading is exact, or else it's refused" {
-  expect event("temp A 55.000000000000001 9223 -9223")
-    == :observe("A", [:reading(55.000000000000001), :reading(9223), :reading(-9223)])
+  expect event("temp A 55.000000000000001 100 -9223")
+    == :observe("A", [:reading(55.000000000000001), :reading(100), :reading(-9223)])
   word = each("55.0000000000000001", "54.9999999999999999", "9224", "-9224")
   expect mistake("2026-05-01 temp A {word}")
     == "expected degrees Celsius such as 61.5, but found '{word}'"
 }
 
-test "a reading above 100 is doubtful, wherever it is on its line" {
-  readings = each("100.1 60 60", "60 100.1 60", "60 60 100.1")
-  expect parse("2026-05-01 temp A {readings}")?.has_doubtful_reading() == true
+test "a reading above 100 is refused, wherever it is on its line" {
+  word = each("100.000000000000001", "100.1", "1.2e2", "9223")
+  readings = each("{word} 60 60", "60 {word} 60", "40 60 {word}")
+  expect mistake("2026-05-01 temp A {readings}")
+    == "a reading can't be above 100 °C, but found '{word}'"
+}
+
+test "a number above 100 can be a name, or be in a comment" {
+  expect event("temp 999 60 # the probe said 999") == :observe("999", [:reading(60)])
 }
 
 test "an event with the wrong words is refused" {

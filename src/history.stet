@@ -4,10 +4,14 @@
 // Exact, and with room for all the digits that a spreadsheet exports.
 pub type Celsius = Decimal(15)
 
+// Wet compost doesn't get hotter than boiling water. A higher number is a probe's error code, is in
+// Fahrenheit or has lost its decimal point, and any of those could turn a cold day into a hot one.
+pub type Reading = Celsius where it <= 100
+
 // A date's day number. There's one day more than the calendar has, so that its last day can end.
 pub type Day = Int where -719_528 <= it <= 2_932_897
 
-pub type Observation = reading(Celsius) | turning
+pub type Observation = reading(Reading) | turning
 
 pub data Record { day: Day, observation: Observation }
 

@@ -69,9 +69,6 @@ fn read_site(path: Path?) -> Site {
 fn read_entry(edit site: Site, line: [u8], line_number: Int) {
   parsed = entry.parse(line) else return
   site.apply(parsed, line_number)
-  if parsed.has_doubtful_reading() {
-    io.print_error("windrow: line {line_number}: warning: is a reading above 100 really Celsius?")
-  }
 }
 
 // Prints the log's report, and returns the exit code.
@@ -88,7 +85,8 @@ fn judge(path: Path?) -> u8 {
     }
   }
 
-  // No verdict is ever given on a log with a reading above 100.
+  // No verdict is ever given on a log with a reading above 100. This follows from the Reading
+  // type, and so stops that from being widened.
   claim if result <= 1 {
     every parsed in entries_read() { is_plausible(parsed) }
   }

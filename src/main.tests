@@ -27,18 +27,19 @@ test "the example's report, from a file or from standard input" with scenarios {
   })
 }
 
+const passing_report = """
+  Passing at the end of 2026-05-15: 1 of 1 pile
+
+  A: PASS
+    Material started as A on 2026-05-01 (line 1)
+      qualified 2026-05-01 to 2026-05-15
+
+  """
+
 test "it exits with 0 if every pile passes" with scenarios {
-  report = """
-    Passing at the end of 2026-05-15: 1 of 1 pile
-
-    A: PASS
-      Material started as A on 2026-05-01 (line 1)
-        qualified 2026-05-01 to 2026-05-15
-
-    """
   with_tool(() => {
     expect run_command("-", input: hot_pile(15, [1, 4, 8, 12, 15]))
-      == CommandResult { stdout: report }
+      == CommandResult { stdout: passing_report }
   })
 }
 
@@ -137,21 +138,14 @@ test "an impossible reading doesn't complete a pass" with scenarios {
   })
 }
 
-test "a reading above boiling counts, with a warning" with scenarios {
-  log = hot_pile(14, [1, 2, 3, 4, 5]) + "2026-05-15 temp A 100\n2026-05-15 temp A 60 120\n"
+test "a reading of exactly 100 is hot, and a higher one can be struck out" with scenarios {
+  log = hot_pile(14, [1, 4, 7, 10, 13]) + """
+    # 2026-05-15 temp A 999
+      ##2026-05-15 temp A 120
+    2026-05-15 temp A 100
+    """
   with_tool(() => {
-    outcome = run_command("-", input: log)
-    expect outcome.exit_code == 0
-    expect outcome.stderr == "windrow: line 22: warning: is a reading above 100 really Celsius?\n"
-  })
-}
-
-test "a line that gets a warning still counts in full" with scenarios {
-  log = hot_pile(14, [1, 2, 3, 4, 5])
-  with_tool(() => {
-    expect run_command("-", input: log + "2026-05-15 temp A 131").exit_code == 0
-    expect run_command("-", input: log + "2026-05-15 temp A 131 54.25").stdout
-      .contains("broken by 54.25 °C on 2026-05-15")
+    expect run_command("-", input: log) == CommandResult { stdout: passing_report }
   })
 }
 
