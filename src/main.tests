@@ -176,6 +176,19 @@ test "a comment doesn't hide the line after a line separator" with scenarios {
   })
 }
 
+test "a lost line ending doesn't hide an entry" with scenarios {
+  joined = each(
+    "2026-05-15 split A into B C2026-05-15 start F",
+    "2026-05-15 temp A 60 # morning2026-05-15 temp A 40",
+    "# 2026-05-15 temp A 999 2026-05-15 temp A 40",
+  )
+  log = hot_pile(15, [1, 4, 7, 10, 13]) + "{joined}\n"
+  message = "windrow: line 22: this line seems to hold a second entry\n"
+  with_tool(() => {
+    expect run_command("-", input: log) == CommandResult { exit_code: 2, stderr: message }
+  })
+}
+
 test "a no-break space before a comment doesn't turn its words into piles" with scenarios {
   log = hot_pile(15, [1, 2, 3, 4, 5]) + "2026-05-15 split A into B C\u{a0}# sold on\n"
   message = "windrow: line 22: the name 'C\u{a0}#' has U+00A0 in it, which can't be seen\n"
