@@ -39,6 +39,23 @@ spec fn spells_reading(word: [u8], observation: Observation) -> Bool {
   observation is :reading(degrees) and word.utf8() is some(text) and Celsius.read(text) == degrees
 }
 
+// Whether, comments included, a verb follows a word that ends in a date's shape. The first word
+// doesn't count, and nor do any # marks that open the line.
+pub spec fn holds_second_entry(words: [List<u8>]) -> Bool {
+  any at in 1..words.size - 1 {
+    has_date_shape_at_end(words[at])
+      and ["start", "temp", "turn", "split", "merge"].any(verb => words[at + 1] == verb)
+      and any earlier in words[..at] { earlier.any(byte => byte != '#') }
+  }
+}
+
+spec fn has_date_shape_at_end(word: [u8]) -> Bool {
+  word.size >= 10 and every at in 0..10 {
+    byte = word[word.size - 10 + at]
+    if at == 4 or at == 7 { byte == '-' } else { '0' <= byte <= '9' }
+  }
+}
+
 // Returns none for a line that's blank or only a comment.
 pub fn parse(line: [u8]) -> Entry? {
   // No word is skipped or guessed at.

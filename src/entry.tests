@@ -111,6 +111,57 @@ test "two lines are never read as one, whichever line break is between them" {
   }
 }
 
+const second_entry = "this line seems to hold a second entry"
+
+test "two entries are never read as one, even if either is struck out" {
+  for first in sample_entries {
+    for second in sample_entries {
+      for opening in ["", "\t", "#", "# ", " ## #\t"] {
+        for gap in ["", " ", "\t", "\u{feff}", "#", "# ", " #", " # ", " # note", " # 60 °"] {
+          expect mistake("{opening}{first}{gap}{second}") == second_entry
+        }
+      }
+    }
+  }
+}
+
+test "a second entry needs only a date's shape and a verb" {
+  line = each("# see 2026-05-01 turn", "# see 0000-99-99\t temp", "oops 12026-05-01 start")
+  expect mistake(line) == second_entry
+}
+
+test "an entry can be struck out" {
+  opening = each("#", "# ", "  ##", "\t# ## #", "# #\t")
+  for line in sample_entries { expect parse("{opening}{line}") is none }
+}
+
+test "a comment can mention a date or a verb" {
+  comment = each(
+    "checked 2026-04-30",
+    "built on 2026-05-01, turn it soon",
+    "turn 2026-05-02 into a day off",
+    "2026-05-01 then turn",
+    "2026-05-01 turned",
+    "2026-05-01 Turn",
+    "026-05-01 turn",
+    "2026-5-01 turn",
+    "2026/05/01 turn",
+    "2026-05-O1 turn",
+    "YYYY-MM-DD turn",
+  )
+  expect event("turn A # {comment}") == :observe("A", [:turning])
+}
+
+test "a pile can be named after a date or a verb" {
+  expect event("temp 2026-05-01 60") == :observe("2026-05-01", [:reading(60)])
+  expect event("merge turn 2026-04-01 into start") == :merge(["turn", "2026-04-01"], "start")
+}
+
+// The rule can't tell these from an entry that was struck out, and README.md says so.
+test "an entry that's joined to a bare # or a comment of one word looks struck out" {
+  expect parse("{each("#", "# ", "# end")}2026-05-15 temp A 40") is none
+}
+
 test "a comment can hold any character that stays on its line" {
   comment = all_chars_where(char => not starts_new_line(char)).map(char => "{char}").join("")
   expect event("turn A # {comment}") == :observe("A", [:turning])

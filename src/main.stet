@@ -91,6 +91,11 @@ fn judge(path: Path?) -> u8 {
     every parsed in entries_read() { is_plausible(parsed) }
   }
 
+  // No verdict is ever given on a log with a line that holds a second entry.
+  claim if result <= 1 {
+    every entry.parse(line) returned _ { not entry.holds_second_entry(line.word_list()) }
+  }
+
   // Any log that has entries and no mistake gets a verdict, unless reading or writing fails.
   claim result <= 1 or read_site failed _ or entries_read() == [] or io.write_stdout failed _
 
