@@ -1,6 +1,13 @@
 # Notes
 
 ## Open questions about the spec
+- **Should more lost line endings be refused?** Rule 10 misses two kinds, and either can give a false
+  pass. They're accepted because the owner asked that no other log's report change.
+  - An entry joined to a comment line of one word, as in `# end2026-05-15 temp A 40`, is skipped,
+    since its date is in the first word. Refusing a first word that has more before its date would
+    catch it, and entries could still be struck out.
+  - A comment joined to a split, as in `split A into B C# June log`, gives the pieces `C#`, `June`
+    and `log`, each with the history of A. Refusing a `#` in a name would catch it.
 - **Is the period exactly fifteen days?** Some regulations count turnings over a hot run of fifteen
   days *or longer*. The spec says fifteen, so five turnings have to fall inside one fifteen-day
   stretch. A longer run with its turnings spread more widely fails. This is the stricter reading.
@@ -12,10 +19,6 @@
 - **May a pass rest on days that haven't ended?** The program never looks at the clock. A log that's
   dated in the future can pass. So can one that's checked on the morning of the fifteenth day,
   though a cold reading that afternoon would undo it. It could refuse, or warn of, such dates.
-- **Should a line that seems to hold a second entry be refused?** If a line's ending is lost, as when
-  two files are joined, a comment hides the next entry, and a split takes its words for more pieces.
-  `split A into B C 2026-05-15 start F` gives F the history of A, and so perhaps a pass. Refusing
-  such lines would also refuse some comments that quote an entry.
 - **Does every piece need its own reason?** If pieces of one batch are merged again before they
   qualify, one that's at least as far along as another then, in its current run and turnings, may
   not be listed. The verdict is the same, and any period reported for the slower piece holds for
@@ -40,6 +43,9 @@
 7. No material leaves the site. Whatever was started is in a standing pile, and is judged there.
 8. A log gets exit code 0 only if every standing pile passes.
 9. No verdict is ever given on a log with a reading above 100.
+10. No verdict is ever given on a log with a line that holds a second entry. Set aside any `#` marks,
+    spaces and tabs that open the line. It holds one if any remaining word but the first ends in the
+    shape `YYYY-MM-DD`, in digits, and the next word is one of the log's verbs, even in a comment.
 
 ## Other rules
 - A portion's period is its earliest one. It can span a split or a merge.

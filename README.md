@@ -44,6 +44,14 @@ line number, and then there's no verdict.
 - A name is one word. A split or a merge ends the piles that go into it, but may reuse their names.
   To add fresh material to A, log `start F` and then `merge A F into A`.
 - Piles are judged at the end of the log's last day. A portion that has qualified stays qualified.
+- To strike out an entry, put `#` before it, as in `# 2026-05-15 temp A 999`.
+- A line that seems to hold a second entry is a mistake, since its ending may have been lost when
+  two files were joined. That's a line where, after any opening `#` marks and spaces, a word other
+  than the first ends like a date and the next word is one of the five verbs. The rule has limits:
+  - A comment can mention a date, but can't quote an entry in mid-line.
+  - An entry that's joined to a bare `#` looks struck out, and is skipped. So is one that's joined
+    to a comment line of one word, as in `# end2026-05-15 temp A 40`.
+  - A comment that's joined to the end of a split is taken for more pieces.
 
 [NOTES.md](NOTES.md) has the finer rules, and the places where the spec could be read another way.
 
@@ -56,7 +64,8 @@ The proofs run from the lines that are read to the exit code, and hold for a log
   order. A line that can't be parsed, or an entry that's refused, means that there's no verdict.
 - An entry has all the words of its line, up to any comment: every reading, every piece of a split
   and every pile in a merge. Only a line that's blank or all comment gives no entry.
-- No verdict is given on a log with a reading above 100.
+- No verdict is given on a log with a reading above 100, or with a line that holds a second entry by
+  the rule above.
 - An entry is refused exactly when its date goes back, a pile that it needs isn't standing, or it
   would put a new pile in the place of a standing one.
 

@@ -68,10 +68,14 @@ pub fn parse(line: [u8]) -> Entry? {
     }
   }
 
+  claim if succeeds { not holds_second_entry(line.word_list()) }
+
   text = line.utf8() else fail Mistake { message: "this isn't UTF-8 text" }
   check_is_one_line(text)
 
   all_words = text.words().list()
+  check_is_one_entry(all_words)
+
   words = all_words[..all_words.find_where(word => word.starts_with("#")) else all_words.size]
   first = try words.first()
   date = time.Date.parse(first)
@@ -94,8 +98,30 @@ fn check_is_one_line(text: Str) {
 // Names a character that can't be seen, as in U+2028.
 fn code_point(char: Char) -> Text { "U+{Int(char).hex(4).upper_ascii()}" }
 
+// If a line's ending is lost, as when two files are joined, the next entry would be hidden by a
+// comment or taken for pieces of a split.
+fn check_is_one_entry(words: [Str]) {
+  claim fails == holds_second_entry(words)
+
+  first = words.find_where(word => word.bytes.any(byte => byte != '#')) else return
+  for at in first + 1..words.size - 1 {
+    if is_verb(words[at + 1]) and ends_like_date(words[at]) {
+      fail Mistake { message: "this line seems to hold a second entry" }
+    }
+  }
+}
+
+fn is_verb(word: Str) -> Bool { word is "start" | "temp" | "turn" | "split" | "merge" }
+
+// The date needn't be a real one.
+fn ends_like_date(word: [u8]) -> Bool {
+  word is [.., y1, y2, y3, y4, '-', m1, m2, '-', d1, d2]
+    and [y1, y2, y3, y4, m1, m2, d1, d2].all(byte => byte.is_digit())
+}
+
 fn parse_event(words: [Str]) -> Event {
   claim if succeeds { spells(words, result) }
+  claim if succeeds { is_verb(words[0]) }  // So a new verb can't get past `check_is_one_entry`.
 
   match words {
     ["start", pile] => :start(parse_name(pile))

@@ -189,6 +189,25 @@ test "a lost line ending doesn't hide an entry" with scenarios {
   })
 }
 
+test "a date can be a pile's name, or be in a comment" with scenarios {
+  log = """
+    2026-05-01 start 2026-05-01 # built on 2026-05-01, turn it soon
+    2026-05-01 temp 2026-05-01 60 # probe checked 2026-04-30
+    """
+  report = """
+    Passing at the end of 2026-05-01: 0 of 1 pile
+
+    2026-05-01: FAIL
+      Material started as 2026-05-01 on 2026-05-01 (line 1)
+        falls short: only 1 of 15 days in its longest run, 2026-05-01 to 2026-05-01
+          now: 1 day above 55 °C since 2026-05-01, with 0 turnings
+
+    """
+  with_tool(() => {
+    expect run_command("-", input: log) == CommandResult { exit_code: 1, stdout: report }
+  })
+}
+
 test "a no-break space before a comment doesn't turn its words into piles" with scenarios {
   log = hot_pile(15, [1, 2, 3, 4, 5]) + "2026-05-15 split A into B C\u{a0}# sold on\n"
   message = "windrow: line 22: the name 'C\u{a0}#' has U+00A0 in it, which can't be seen\n"
