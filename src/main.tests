@@ -149,6 +149,19 @@ test "a reading of exactly 100 is hot, and a higher one can be struck out" with 
   })
 }
 
+fn repeat_warning(line_number: Int, pile: Str, date: Str) -> Text {
+  "windrow: line {line_number}: warning: pile {pile} was already turned on {date}, "
+    + "and the turning was counted again\n"
+}
+
+test "a turning that's entered twice counts twice, with a warning" with scenarios {
+  log = hot_pile(15, [1, 4, 7, 15]) + "2026-05-15 temp A 61\n2026-05-15 turn A\n"
+  with_tool(() => {
+    expect run_command("-", input: log)
+      == CommandResult { stdout: passing_report, stderr: repeat_warning(22, "A", "2026-05-15") }
+  })
+}
+
 test "a log that can't be used gets no verdict" with scenarios {
   with_tool(() => {
     expect run_command("-", input: hot_pile(15, [1, 2, 3, 4, 5]) + "\n2026-05-15 temp a 40")
