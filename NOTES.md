@@ -13,9 +13,6 @@
   stretch. A longer run with its turnings spread more widely fails. This is the stricter reading.
 - **Does a pass last?** The spec doesn't say that cooling undoes one, and finished compost always
   cools. So a portion that has qualified stays qualified, and merging finished piles passes at once.
-- **Do two turnings on one day count as two?** The spec sets no spacing, so they do. Five on one
-  day are enough, and a `turn` line that's entered twice by accident counts twice, with no warning.
-  Counting one a day would be stricter.
 - **May a pass rest on days that haven't ended?** The program never looks at the clock. A log that's
   dated in the future can pass. So can one that's checked on the morning of the fifteenth day,
   though a cold reading that afternoon would undo it. It could refuse, or warn of, such dates.
@@ -50,6 +47,9 @@
 ## Other rules
 - A portion's period is its earliest one. It can span a split or a merge.
 - The days on which a pile is started, split or merged count like any others.
+- A repeated turning is found by its date and name alone, so it gets its warning even if a split or
+  a merge has since given that name to a new pile. Warnings are printed as the log is read, so they
+  can come before a later line's mistake.
 - A reason gives the portion's longest run, or its fifteen hot days with the most turnings. A tie
   goes to the one with more turnings, and then to the latest.
 - Only standing piles get a verdict, in the order that the log first names them. Those that were

@@ -41,6 +41,8 @@ line number, and then there's no verdict.
   those readings are above 55.
 - A reading above 100 is a mistake, and exactly 100 is hot. A Fahrenheit reading of 100 or less
   can't be told from Celsius.
+- Every turning counts, even two on one day. But a `turn` line with the same date and name as an
+  earlier one gets a warning on standard error, which changes neither the report nor the exit code.
 - A name is one word. A split or a merge ends the piles that go into it, but may reuse their names.
   To add fresh material to A, log `start F` and then `merge A F into A`.
 - Piles are judged at the end of the log's last day. A portion that has qualified stays qualified.
@@ -98,6 +100,7 @@ the program with code 101.
 **Only tested**
 - That a well-formed line is accepted, that a misleading name isn't, and the wording and line
   numbers of mistakes and warnings.
+- Which turnings get a warning.
 - That no other kind of line break or space can hide an entry, or change what one says.
 - That a period is the portion's earliest, and the reasons for falling short.
 - The rest of the report: the printed dates, the batches, the counts, the order, and that it has no

@@ -9,6 +9,7 @@ import ./entry { Entry }
 import ./meaning { is_plausible, is_valid, site_passes }
 import ./report
 import ./site { Site }
+import ./turnings { Turnings }
 
 // Checks compost piles for 15 consecutive days above 55 °C with at least 5 turnings.
 //
@@ -52,13 +53,14 @@ fn read_site(path: Path?) -> Site {
   claim if succeeds { entry.parse never failed and result.log == entries_read() }
   claim if fails entry.Mistake(_) { entry.parse failed _ or not is_valid(entries_read()) }
 
-  var input = io.reader_or_stdin(path), site = Site.new(), line_number = 0
+  var input = io.reader_or_stdin(path), site = Site.new(), turnings = Turnings.new()
+  var line_number = 0
   while input.read_line() is some(line) {
     invariant entry.parse.calls.size == io.Reader.read_line.calls.size
     invariant entry.parse never failed and site.log == entries_read()
 
     line_number += 1
-    read_entry(edit site, line, line_number) catch mistake {
+    read_entry(edit site, edit turnings, line, line_number) catch mistake {
       fail entry.Mistake { message: "line {line_number}: {mistake.message}" }
     }
   }
@@ -66,9 +68,12 @@ fn read_site(path: Path?) -> Site {
   site
 }
 
-fn read_entry(edit site: Site, line: [u8], line_number: Int) {
+fn read_entry(edit site: Site, edit turnings: Turnings, line: [u8], line_number: Int) {
   parsed = entry.parse(line) else return
   site.apply(parsed, line_number)
+  if turnings.note(parsed) is some(warning) {
+    io.print_error("windrow: line {line_number}: warning: {warning}")
+  }
 }
 
 // Prints the log's report, and returns the exit code.

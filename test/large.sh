@@ -33,6 +33,11 @@ awk "$calendar"' BEGIN {
 }' > wide.log
 expect_report wide.log 1 'Passing at the end of 2103-12-31: 150 of 300 piles'
 
+# The same, with every turning entered twice. Each repeat counts, and gets a warning.
+awk '{ print } $2 == "turn" { print }' wide.log > repeated.log
+expect_report repeated.log 0 'Passing at the end of 2103-12-31: 300 of 300 piles' 2> warnings
+[ "$(grep -c 'counted again' warnings)" = "$(grep -c turn wide.log)" ]
+
 # A pile that's split and merged every day has 2^2555 histories. One of them is never turned.
 awk "$calendar"' BEGIN {
   print date(0), "start A"
