@@ -8,24 +8,6 @@
     catch it, and entries could still be struck out.
   - A comment joined to a split, as in `split A into B C# June log`, gives the pieces `C#`, `June`
     and `log`, each with the history of A. Refusing a `#` in a name would catch it.
-- **Is the period exactly fifteen days?** Some regulations count turnings over a hot run of fifteen
-  days *or longer*. The spec says fifteen, so five turnings have to fall inside one fifteen-day
-  stretch. A longer run with its turnings spread more widely fails. This is the stricter reading.
-- **Does a pass last?** The spec doesn't say that cooling undoes one, and finished compost always
-  cools. So a portion that has qualified stays qualified, and merging finished piles passes at once.
-- **May a pass rest on days that haven't ended?** The program never looks at the clock. A log that's
-  dated in the future can pass. So can one that's checked on the morning of the fifteenth day,
-  though a cold reading that afternoon would undo it. It could refuse, or warn of, such dates.
-- **Does every piece need its own reason?** If pieces of one batch are merged again before they
-  qualify, one that's at least as far along as another then, in its current run and turnings, may
-  not be listed. The verdict is the same, and any period reported for the slower piece holds for
-  both. But the reason may be true of just one piece, without saying "part": "only 14 of 15 days"
-  can hide a piece that had far fewer, or one that has since qualified. In a tie, the pile that's
-  named first in the merge gives the reason. Following every piece could double the work at each
-  merge.
-- **Should the report list every period of every batch?** It does, which is long if piles keep
-  seeding each other. Twenty piles, with a new batch and five transfers a day, give some 760,000
-  lines after a year. It could give just the first and last period of each batch.
 
 ## Rules that must always hold
 1. Compost passes only after fifteen consecutive days above 55 °C, with at least five turnings
@@ -45,6 +27,11 @@
     shape `YYYY-MM-DD`, in digits, and the next word is one of the log's verbs, even in a comment.
 
 ## Other rules
+- The period is exactly fifteen days, with five turnings inside it. A longer hot run whose turnings
+  are spread more widely falls short.
+- A pass lasts after the pile cools, so merging finished piles passes at once.
+- The program never looks at the clock, so one log always gives one report, even if it's dated in
+  the future.
 - A portion's period is its earliest one. It can span a split or a merge.
 - The days on which a pile is started, split or merged count like any others.
 - A repeated turning is found by its date and name alone, so it gets its warning even if a split or
@@ -52,6 +39,10 @@
   can come before a later line's mistake.
 - A reason gives the portion's longest run, or its fifteen hot days with the most turnings. A tie
   goes to the one with more turnings, and then to the latest.
+- When pieces of one batch rejoin, a reason need only be true of one piece that falls short. A piece
+  that's at least as far along as another when they merge, in its current run and turnings, may not
+  be listed. In a tie, the pile that's named first in the merge gives the reason.
+- The report lists every period that's found for every batch in a pile, however long that makes it.
 - Only standing piles get a verdict, in the order that the log first names them. Those that were
   split or merged away are listed at the end, unless their name was used again.
 - Readings are exact, and may have an exponent, as in `6.1e1`. One that needs more than 15 decimal

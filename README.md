@@ -26,6 +26,10 @@ The exit code is 0 if every pile passes, 1 if any falls short, 2 if the log or t
 can't be used, and 3 if the report couldn't be written. A mistake in the log is reported with its
 line number, and then there's no verdict.
 
+When pieces of one batch rejoin, a reason may be true of just one piece that falls short. So "only
+14 of 15 days" can hide a piece that had far fewer, or one that has since qualified. The verdict
+still covers every piece.
+
 ## The log
 
     2026-05-01 start A            # a new pile of fresh material
@@ -46,6 +50,8 @@ line number, and then there's no verdict.
 - A name is one word. A split or a merge ends the piles that go into it, but may reuse their names.
   To add fresh material to A, log `start F` and then `merge A F into A`.
 - Piles are judged at the end of the log's last day. A portion that has qualified stays qualified.
+- The program never looks at the clock. A day counts once it's logged, so **run the check after the
+  day's last reading.**
 - To strike out an entry, put `#` before it, as in `# 2026-05-15 temp A 999`.
 - A line that seems to hold a second entry is a mistake, since its ending may have been lost when
   two files were joined. That's a line where, after any opening `#` marks and spaces, a word other
@@ -55,7 +61,7 @@ line number, and then there's no verdict.
     to a comment line of one word, as in `# end2026-05-15 temp A 40`.
   - A comment that's joined to the end of a split is taken for more pieces.
 
-[NOTES.md](NOTES.md) has the finer rules, and the places where the spec could be read another way.
+[NOTES.md](NOTES.md) has the finer rules, and any question that's still open.
 
 ## What's proved, and what's tested
 
