@@ -1,13 +1,10 @@
 # Notes
 
 ## Open questions about the spec
-- **Should more lost line endings be refused?** Rule 10 misses two kinds, and either can give a false
-  pass. They're accepted because the owner asked that no other log's report change.
-  - An entry joined to a comment line of one word, as in `# end2026-05-15 temp A 40`, is skipped,
-    since its date is in the first word. Refusing a first word that has more before its date would
-    catch it, and entries could still be struck out.
-  - A comment joined to a split, as in `split A into B C# June log`, gives the pieces `C#`, `June`
-    and `log`, each with the history of A. Refusing a `#` in a name would catch it.
+- **Does a comment count as having a new verb?** A log that never has `ship`, `discard` or `recall`
+  has to keep its report, but all three are verbs in rule 10. So an old log with a comment such as
+  `# due 2026-06-01 ship early` is now a mistake. It's taken to have the verb, since such a line
+  can't be told from a shipment whose line ending was lost.
 
 ## Rules that must always hold
 1. Compost passes only after fifteen consecutive days above 55 °C, with at least five turnings
@@ -19,14 +16,25 @@
 5. A merged pile passes only if every portion in it qualifies along its own history. Portions never
    pool their days or their turnings, so fresh material never passes in under fifteen days.
 6. No line of the log is skipped or guessed at. A log with a mistake gets no verdict.
-7. No material leaves the site. Whatever was started is in a standing pile, and is judged there.
-8. A log gets exit code 0 only if every standing pile passes.
+7. Material leaves only by `ship` or `discard`. Every portion is always in a standing pile, an
+   unrecalled load or a discard, and the report lists them all.
+8. Without `--load`, a log gets exit code 0 only if every standing pile and every unrecalled load
+   passes. With it, the code is 0 only if that load passed.
 9. No verdict is ever given on a log with a reading above 100.
 10. No verdict is ever given on a log with a line that holds a second entry. Set aside any `#` marks,
     spaces and tabs that open the line. It holds one if any remaining word but the first ends in the
-    shape `YYYY-MM-DD`, in digits, and the next word is one of the log's verbs, even in a comment.
+    shape `YYYY-MM-DD`, in digits, and the next word is one of the log's eight verbs, even in a
+    comment.
+11. A load passes if and only if every portion in it had qualified, along its own history, by the
+    end of the day before it left. No later entry changes that.
+12. A load number is shipped only once, and recalled at most once. A recalled load keeps its whole
+    history, in which the shipping day counts like any other.
+13. Without `--load`, a log that never has `ship`, `discard` or `recall` gets the report and exit
+    code that it got before those verbs were added.
 
 ## Other rules
+- The two lost line endings that rule 10 misses stay as README.md's limits. The owner has settled
+  that.
 - The period is exactly fifteen days, with five turnings inside it. A longer hot run whose turnings
   are spread more widely falls short.
 - A pass lasts after the pile cools, so merging finished piles passes at once.
@@ -34,21 +42,27 @@
   the future.
 - A portion's period is its earliest one. It can span a split or a merge.
 - The days on which a pile is started, split or merged count like any others.
-- A repeated turning is found by its date and name alone, so it gets its warning even if a split or
-  a merge has since given that name to a new pile. Warnings are printed as the log is read, so they
-  can come before a later line's mistake.
+- A repeated turning is found by its date and name alone, so it gets its warning even if that name
+  has since been given to a new pile. Warnings are printed as the log is read, with or without
+  `--load`, so they can come before a later line's mistake.
 - A reason gives the portion's longest run, or its fifteen hot days with the most turnings. A tie
   goes to the one with more turnings, and then to the latest.
 - When pieces of one batch rejoin, a reason need only be true of one piece that falls short. A piece
   that's at least as far along as another when they merge, in its current run and turnings, may not
   be listed. In a tie, the pile that's named first in the merge gives the reason.
 - The report lists every period that's found for every batch in a pile, however long that makes it.
-- Only standing piles get a verdict, in the order that the log first names them. Those that were
-  split or merged away are listed at the end, unless their name was used again.
+- Standing piles are listed in the order that the log first uses their names for a pile. Those that
+  were split or merged away are listed at the end, unless their name was used again, and even if
+  all their material has since left. Every load and every discard is listed, whatever became of its
+  pile's name.
+- A certificate's reasons come from the days before the load left. But when pieces of one batch
+  rejoin on the shipping day, that day's entries have a say in which of them is listed.
 - Readings are exact, and may have an exponent, as in `6.1e1`. One that needs more than 15 decimal
   places, or is below -9,223, is a mistake.
 - Names are case-sensitive. A name can't be `into`, begin with `#`, or hold a control character or
-  one that can't be seen, such as a no-break or zero-width space.
+  one that can't be seen, such as a no-break or zero-width space. It can be `as`. The same goes for
+  a load number.
 - A comment begins at a word that begins with `#`. The log is UTF-8, with LF or CR LF line ends.
   Any other line break, such as CR, a form feed or U+2028, is a mistake, even in a comment.
-- A log with no piles is a mistake, and not a pass.
+- A log that starts no pile is a mistake, and not a pass. One whose piles have all been discarded
+  gets exit code 0.
