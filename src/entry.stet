@@ -12,6 +12,7 @@ pub type Event =
   | observe(pile: Text, observations: List<Observation>)
   | split(pile: Text, pieces: Names)
   | merge(piles: Names, merged: Text)
+  | discard(pile: Text)
 
 // What's wrong with a line, in words for whoever keeps the log.
 pub data Mistake { message: Text }
@@ -32,6 +33,7 @@ spec fn spells(words: [List<u8>], event: Event) -> Bool {
         and every at, observation in observations { spells_reading(words[2 + at], observation) })
     :split(pile, pieces) => words == ["split", pile, "into"] + pieces
     :merge(piles, merged) => words == ["merge"] + piles + ["into", merged]
+    :discard(pile) => words == ["discard", pile]
   }
 }
 
@@ -44,7 +46,7 @@ spec fn spells_reading(word: [u8], observation: Observation) -> Bool {
 pub spec fn holds_second_entry(words: [List<u8>]) -> Bool {
   any at in 1..words.size - 1 {
     has_date_shape_at_end(words[at])
-      and ["start", "temp", "turn", "split", "merge"].any(verb => words[at + 1] == verb)
+      and ["start", "temp", "turn", "split", "merge", "discard"].any(verb => words[at + 1] == verb)
       and any earlier in words[..at] { earlier.any(byte => byte != '#') }
   }
 }
@@ -111,7 +113,9 @@ fn check_is_one_entry(words: [Str]) {
   }
 }
 
-fn is_verb(word: Str) -> Bool { word is "start" | "temp" | "turn" | "split" | "merge" }
+fn is_verb(word: Str) -> Bool {
+  word is "start" | "temp" | "turn" | "split" | "merge" | "discard"
+}
 
 // The date needn't be a real one.
 fn ends_like_date(word: [u8]) -> Bool {
@@ -135,7 +139,11 @@ fn parse_event(words: [Str]) -> Event {
     ["merge", _, _, .., "into", merged] =>
       :merge(parse_names(words[1..words.size - 2]), parse_name(merged))
     ["merge", ..] => fail expected("merge PILE PILE... into PILE")
-    else => fail Mistake { message: "expected start, temp, turn, split or merge after the date" }
+    ["discard", pile] => :discard(parse_name(pile))
+    ["discard", ..] => fail expected("discard PILE")
+    else => fail Mistake {
+      message: "expected start, temp, turn, split, merge or discard after the date",
+    }
   }
 }
 

@@ -15,6 +15,7 @@ test "each kind of event is read" {
   expect event("\tturn   A ") == :observe("A", [:turning])
   expect event("split A into A B C") == :split("A", ["A", "B", "C"])
   expect event("merge A B C into D") == :merge(["A", "B", "C"], "D")
+  expect event("discard A") == :discard("A")
 }
 
 test "a comment begins at a word that begins with #" {
@@ -55,12 +56,13 @@ test "a number above 100 can be a name, or be in a comment" {
 
 test "an event with the wrong words is refused" {
   expect mistake(each("2026-05-01", "2026-05-01 water A"))
-    == "expected start, temp, turn, split or merge after the date"
+    == "expected start, temp, turn, split, merge or discard after the date"
   expect mistake("2026-05-01 start A B") == "expected 'DATE start PILE'"
   expect mistake("2026-05-01 temp A") == "expected 'DATE temp PILE DEGREES...'"
   expect mistake("2026-05-01 turn A 5") == "expected 'DATE turn PILE'"
   expect mistake("2026-05-01 split A into B") == "expected 'DATE split PILE into PILE PILE...'"
   expect mistake("2026-05-01 merge A into B") == "expected 'DATE merge PILE PILE... into PILE'"
+  expect mistake("2026-05-01 discard A B") == "expected 'DATE discard PILE'"
 }
 
 test "names that would mislead are refused" {
@@ -96,6 +98,7 @@ const sample_entries: List<Text> = [
   "2026-05-01 turn A",
   "2026-05-01 split A into B C",
   "2026-05-01 merge D E into F",
+  "2026-05-01 discard A",
 ]
 
 test "two lines are never read as one, whichever line break is between them" {

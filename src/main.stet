@@ -19,6 +19,7 @@ import ./turnings { Turnings }
 //   2026-05-02 turn A
 //   2026-05-03 split A into B C
 //   2026-05-04 merge B C into D
+//   2026-06-02 discard D
 //
 // Exits with 0 if every pile passes, 1 if any falls short, and 2 if the log can't be used.
 data Options {

@@ -275,6 +275,40 @@ test "an invisible character doesn't give one name both PASS and FAIL" with scen
   })
 }
 
+test "a failed pile that's discarded doesn't spoil the exit code" with scenarios {
+  log = hot_pile(15, [1, 4, 7, 10, 13]) + "2026-05-15 start B\n2026-05-15 discard B\n"
+  with_tool(() => {
+    expect run_command("-", input: log)
+      == CommandResult { stdout: passing_report + "\nDiscarded:\n  B on 2026-05-15\n" }
+  })
+}
+
+test "every discard is listed, even if no pile is left" with scenarios {
+  log = """
+    2026-05-01 start A
+    2026-05-01 split A into B C
+    2026-05-02 discard C
+    2026-05-02 discard B
+    2026-05-03 start C
+    2026-05-03 discard C
+    """
+  report = """
+    Passing at the end of 2026-05-03: 0 of 0 piles
+
+    Discarded:
+      C on 2026-05-02
+      B on 2026-05-02
+      C on 2026-05-03
+
+    Judged as part of the piles above:
+      A: split into B, C on 2026-05-01
+
+    """
+  with_tool(() => {
+    expect run_command("-", input: log) == CommandResult { stdout: report }
+  })
+}
+
 test "a command line that can't be used gets no verdict" with scenarios {
   arguments = each("", "site.log site.log", "--quiet site.log")
   with_tool(() => {

@@ -16,7 +16,7 @@ pub spec fn is_plausible(entry: Entry) -> Bool {
 pub spec fn makes(event: Event, name: Str) -> Bool {
   match event {
     :start(pile) => pile == name
-    :observe(_, _) => false
+    :observe(_, _) | :discard(_) => false
     :split(_, pieces) => any piece in pieces { piece == name }
     :merge(_, merged) => merged == name
   }
@@ -26,7 +26,7 @@ pub spec fn makes(event: Event, name: Str) -> Bool {
 pub spec fn ends(event: Event, name: Str) -> Bool {
   match event {
     :start(_) | :observe(_, _) => false
-    :split(pile, _) => pile == name
+    :split(pile, _) | :discard(pile) => pile == name
     :merge(piles, _) => any pile in piles { pile == name }
   }
 }
@@ -42,7 +42,7 @@ pub spec fn can_follow(log: [Entry], entry: Entry) -> Bool {
   (log.last() is not some(last) or last.date.day_number() <= entry.date.day_number())
     and match entry.event {
       :start(pile) => not is_standing(log, pile)
-      :observe(pile, _) => is_standing(log, pile)
+      :observe(pile, _) | :discard(pile) => is_standing(log, pile)
       :split(pile, pieces) => is_standing(log, pile)
         and every piece in pieces { piece == pile or not is_standing(log, piece) }
       :merge(piles, merged) => (every pile in piles { is_standing(log, pile) })

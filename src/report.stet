@@ -5,7 +5,7 @@ import ./material { Material }
 import ./meaning { is_standing, pile_passes }
 import ./pile { Pile }
 import ./portion { Attempt, Break, Run, Shortfall, required_days, required_turnings, threshold }
-import ./site { Batch, Survey }
+import ./site { Batch, Discard, Survey }
 
 spec fn heading(name: Str, passes: Bool) -> [u8] {
   name.bytes + if passes { ": PASS\n".bytes } else { ": FAIL\n".bytes }
@@ -43,14 +43,28 @@ pub fn write(survey: Survey) -> Text {
         proof stays_listed(piles, section, [], name, pile_passes(survey.log, name))
         piles.add(section)
       }
-      :gone(fate) => gone.add("  {name}: {fate.describe()}\n")
+      :gone(fate) => match fate.change {
+        :split(_) | :merged(_) => gone.add("  {name}: {fate.describe()}\n")
+        :discarded => {}
+      }
     }
   }
 
   summary =
     "Passing at the end of {survey.date}: {passing} of {standing.with_noun("pile", "piles")}\n"
-  footer = if gone.is_empty() { "" } else { "\nJudged as part of the piles above:\n{gone}" }
-  summary + piles + footer
+  discards = titled("Discarded", list_discards(survey.discards))
+  summary + piles + discards + titled("Judged as part of the piles above", gone)
+}
+
+// A section is left out if it has no lines.
+fn titled(title: Str, lines: Str) -> Text {
+  if lines.is_empty() { "" } else { "\n{title}:\n{lines}" }
+}
+
+fn list_discards(discards: [Discard]) -> Text {
+  var lines = ""
+  for discard in discards { lines.add("  {discard.name} on {discard.date}\n") }
+  lines
 }
 
 fn describe_pile(name: Str, pile: Pile, batches: [Batch]) -> Text {

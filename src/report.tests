@@ -65,7 +65,8 @@ fn Route.shortfall(self, last_day: Int) -> Shortfall {
 
 type Model {
   piles: Map<Text, List<Route>> = Map(),
-  fates: Map<Text, Text> = Map(),  // How each name last came to an end.
+  fates: Map<Text, Text> = Map(),  // How each name came to an end, unless its pile left the site.
+  discards: List<Text> = [],
   log: List<Text> = [],
   last_day: Int = 0,
 }
@@ -110,6 +111,17 @@ fn Model.merge(edit self, day: Int, sources: [Text], merged: Str) {
   }
 }
 
+fn Model.take_out(edit self, name: Str) -> List<Route> {
+  _ = @fates.swap_remove(name)
+  @piles.swap_remove(name) else panic("it's standing")
+}
+
+fn Model.discard(edit self, day: Int, name: Str) {
+  @note(day, "discard {name}")
+  _ = @take_out(name)
+  @discards.push("  {name} on {time.Date.from_day_number(day)}\n")
+}
+
 const names: List<Text> = ["A", "B", "C", "D", "E"]
 
 // Two or more of the choices, in any order.
@@ -136,6 +148,13 @@ fn Model.rearrange(edit self, edit rng: random.Rng, day: Int) {
   }
 }
 
+// Sometimes takes a pile off the site, and more often once it could have qualified.
+fn Model.dispatch(edit self, edit rng: random.Rng, day: Int) {
+  if rng.below(if day < 13 { 20 } else { 5 }) > 0 { return }
+  name = names[rng.below(names.size)]
+  if @piles.has(name) { @discard(day, name) }
+}
+
 // One to four readings, of which a single one is sometimes too cold.
 fn random_readings(edit rng: random.Rng) -> List<Int> {
   var values = List.filled(1 + rng.below(4), 56)
@@ -145,13 +164,14 @@ fn random_readings(edit rng: random.Rng) -> List<Int> {
 
 // Most days are hot and about one in three has a turning, so that piles often only just pass or
 // only just fail. Piles are rearranged before, between and after a day's other events.
-fn random_site(seed: u64) -> Model {
+fn random_site(seed: u64, has_departures: Bool = false) -> Model {
   var rng = random.new(seed), model = Model {}
   model.start(0, "A")
   for day in 0..15 + rng.below(30) {
     if rng.below(100) == 0 { continue }
     for round in 0..2 {
       if rng.below(4) == 0 { model.rearrange(edit rng, day) }
+      if has_departures { model.dispatch(edit rng, day) }
       for name in model.piles.keys() {
         if rng.below(10) < 9 - round { model.measure(day, name, random_readings(edit rng)) }
         if rng.below(6) == 0 { model.turn(day, name) }
@@ -159,6 +179,7 @@ fn random_site(seed: u64) -> Model {
     }
 
     if rng.below(4) == 0 { model.rearrange(edit rng, day) }
+    if has_departures { model.dispatch(edit rng, day) }
   }
 
   model
@@ -216,7 +237,7 @@ fn Model.report(self, survey: Survey) -> Text {
   var body = "", gone = "", passing = 0
   for name in @names_in_order() {
     routes = @piles.get(name) else {
-      gone.add("  {name}: {@fates[name]}\n")
+      if @fates.get(name) is some(fate) { gone.add("  {name}: {fate}\n") }
       continue
     }
 
@@ -230,6 +251,7 @@ fn Model.report(self, survey: Survey) -> Text {
     }
   }
 
+  if not @discards.is_empty() { body.add("\nDiscarded:\n{@discards.join("")}") }
   if not gone.is_empty() { body.add("\nJudged as part of the piles above:\n{gone}") }
   piles = @piles.size.with_noun("pile", "piles")
   "Passing at the end of {time.Date.from_day_number(@last_day)}: {passing} of {piles}\n{body}"
@@ -261,6 +283,10 @@ fn expect_agreement(model: Model) -> List<Bool> {
 }
 
 test "random sites agree with the model" (seed: u64) { _ = expect_agreement(random_site(seed)) }
+
+test "random sites that material leaves agree with the model" (seed: u64) {
+  _ = expect_agreement(random_site(seed, has_departures: true))
+}
 
 test "the random sites have many merged piles that pass, and many that fail" {
   var verdicts = List<Bool>()

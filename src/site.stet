@@ -7,15 +7,18 @@ import ./meaning {
   batch_count, can_follow, is_standing, is_valid, judgment_day, pile_passes, routes, site_passes,
 }
 import ./pile { BatchId }
-import ./yard { Slots, histories, none_is_after, stands }
+import ./yard { Fate, Slots, histories, none_is_after, stands }
 
 // Where the log started a batch of fresh material.
 pub data Batch { name: Text, date: time.Date, line_number: Int }
+
+pub data Discard { name: Text, date: time.Date }
 
 pub type Site {
   last_date: time.Date? = none,
   batches: List<Batch> = [],  // A pile's BatchIds are positions in this.
   slots: Slots = Map(),       // These are in the order that the log first names them.
+  discards: List<Discard> = [],
 
   pub readonly log: ProofOnly<List<Entry>> = proof_only([]),  // The entries that were applied.
 }
@@ -29,6 +32,7 @@ pub type Survey {
   pub readonly date: time.Date,
   pub readonly batches: List<Batch>,
   pub readonly slots: Slots,
+  pub readonly discards: List<Discard>,
   pub readonly log: ProofOnly<List<Entry>>,
 }
   claim @log.last()?.date == @date
@@ -89,6 +93,10 @@ pub fn Site.apply(edit self, entry: Entry, line_number: Int) {
     :observe(name, observations) => yard.observe(edit @slots, name, observations, today)
     :split(name, pieces) => yard.split(edit @slots, name, pieces, date)
     :merge(names, into) => yard.merge(edit @slots, names, into, date)
+    :discard(name) => {
+      _ = yard.take_out(edit @slots, name, Fate { date, change: :discarded })
+      @discards.push(Discard { name, date })
+    }
   }
 
   @last_date = date
@@ -106,7 +114,7 @@ pub fn Site.finish(take self) -> Survey? {
   date = try @last_date
   var slots = take @slots
   yard.advance_all(edit slots, date.day_number() + 1)
-  Survey { date, batches: @batches, slots, log: @log }
+  Survey { date, batches: @batches, slots, discards: @discards, log: @log }
 }
 
 pub fn Survey.passes(self) -> Bool {

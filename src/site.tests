@@ -32,6 +32,7 @@ test "splits and merges carry batches along, and may keep a name" {
 test "a name that's used again has none of its old history" {
   expect contents([start_a, "2026-05-02 split A into B C", "2026-05-02 start A"])
     == ["A [1]", "B [0]", "C [0]"]
+  expect contents([start_a, "2026-05-02 discard A", "2026-05-02 start A"]) == ["A [1]"]
 }
 
 test "names are case-sensitive" {
@@ -39,12 +40,14 @@ test "names are case-sensitive" {
 }
 
 test "an entry has to name a pile that's standing" {
-  event = each("temp A 60", "turn A", "split A into X Y", "merge B A into X")
+  event = each("temp A 60", "turn A", "split A into X Y", "merge B A into X", "discard A")
   expect mistake([start_b, "2026-05-02 {event}"]) == "pile A hasn't been started"
   expect mistake([start_a, "2026-05-02 split A into B C", "2026-05-02 {event}"])
     == "pile A is gone: it was split into B, C on 2026-05-02"
   expect mistake([start_a, start_b, "2026-05-02 merge A B into B", "2026-05-02 {event}"])
     == "pile A is gone: it was merged into B on 2026-05-02"
+  expect mistake([start_a, start_b, "2026-05-02 discard A", "2026-05-02 {event}"])
+    == "pile A is gone: it was discarded on 2026-05-02"
 }
 
 test "every pile in a merge has to be standing" {

@@ -8,12 +8,13 @@ import ./pile { BatchId, Pile }
 
 // How a pile came to an end.
 pub data Fate { date: time.Date, change: Change }
-pub type Change = split(pieces: List<Text>) | merged(into: Text)
+pub type Change = split(pieces: List<Text>) | merged(into: Text) | discarded
 
 pub fn Fate.describe(self) -> Text {
   match @change {
     :split(pieces) => "split into {pieces.join(", ")} on {@date}"
     :merged(into) => "merged into {into} on {@date}"
+    :discarded => "discarded on {@date}"
   }
 }
 
@@ -161,6 +162,16 @@ pub fn merge(edit slots: Slots, names: Names, into: Str, date: time.Date) {
 
   put_all(edit slots, names, :gone(Fate { date, change: :merged(into) }))
   slots[into] = :standing(merged)
+}
+
+// Ends a pile that leaves the site, and returns it as it is at that moment.
+pub fn take_out(edit slots: Slots, name: Str, fate: Fate) -> Pile {
+  proved require none_is_after(slots, fate.date.day_number())
+  claim none_is_after(slots, fate.date.day_number())
+
+  pile = copy pile_on(edit slots, name, fate.date.day_number())
+  slots[name] = :gone(fate)
+  pile
 }
 
 pub fn advance_all(edit slots: Slots, day: Day) {
