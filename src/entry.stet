@@ -12,6 +12,7 @@ pub type Event =
   | observe(pile: Text, observations: List<Observation>)
   | split(pile: Text, pieces: Names)
   | merge(piles: Names, merged: Text)
+  | ship(pile: Text, load: Text)
   | discard(pile: Text)
 
 // What's wrong with a line, in words for whoever keeps the log.
@@ -33,6 +34,7 @@ spec fn spells(words: [List<u8>], event: Event) -> Bool {
         and every at, observation in observations { spells_reading(words[2 + at], observation) })
     :split(pile, pieces) => words == ["split", pile, "into"] + pieces
     :merge(piles, merged) => words == ["merge"] + piles + ["into", merged]
+    :ship(pile, load) => words == ["ship", pile, "as", load]
     :discard(pile) => words == ["discard", pile]
   }
 }
@@ -46,7 +48,9 @@ spec fn spells_reading(word: [u8], observation: Observation) -> Bool {
 pub spec fn holds_second_entry(words: [List<u8>]) -> Bool {
   any at in 1..words.size - 1 {
     has_date_shape_at_end(words[at])
-      and ["start", "temp", "turn", "split", "merge", "discard"].any(verb => words[at + 1] == verb)
+      and ["start", "temp", "turn", "split", "merge", "ship", "discard"].any(
+        verb => words[at + 1] == verb
+      )
       and any earlier in words[..at] { earlier.any(byte => byte != '#') }
   }
 }
@@ -114,7 +118,7 @@ fn check_is_one_entry(words: [Str]) {
 }
 
 fn is_verb(word: Str) -> Bool {
-  word is "start" | "temp" | "turn" | "split" | "merge" | "discard"
+  word is "start" | "temp" | "turn" | "split" | "merge" | "ship" | "discard"
 }
 
 // The date needn't be a real one.
@@ -139,10 +143,12 @@ fn parse_event(words: [Str]) -> Event {
     ["merge", _, _, .., "into", merged] =>
       :merge(parse_names(words[1..words.size - 2]), parse_name(merged))
     ["merge", ..] => fail expected("merge PILE PILE... into PILE")
+    ["ship", pile, "as", load] => :ship(parse_name(pile), parse_name(load, "load"))
+    ["ship", ..] => fail expected("ship PILE as LOAD")
     ["discard", pile] => :discard(parse_name(pile))
     ["discard", ..] => fail expected("discard PILE")
     else => fail Mistake {
-      message: "expected start, temp, turn, split, merge or discard after the date",
+      message: "expected start, temp, turn, split, merge, ship or discard after the date",
     }
   }
 }
@@ -162,9 +168,9 @@ fn parse_reading(word: Str) -> Observation {
   :reading(reading)
 }
 
-fn parse_name(word: Str) -> Text {
+fn parse_name(word: Str, named: Str = "pile") -> Text {
   if word == "into" {
-    fail Mistake { message: "'into' can't be the name of a pile" }
+    fail Mistake { message: "'into' can't be the name of a {named}" }
   }
 
   for char in word.chars {

@@ -15,6 +15,7 @@ test "each kind of event is read" {
   expect event("\tturn   A ") == :observe("A", [:turning])
   expect event("split A into A B C") == :split("A", ["A", "B", "C"])
   expect event("merge A B C into D") == :merge(["A", "B", "C"], "D")
+  expect event("ship A as T1") == :ship("A", "T1")
   expect event("discard A") == :discard("A")
 }
 
@@ -56,12 +57,14 @@ test "a number above 100 can be a name, or be in a comment" {
 
 test "an event with the wrong words is refused" {
   expect mistake(each("2026-05-01", "2026-05-01 water A"))
-    == "expected start, temp, turn, split, merge or discard after the date"
+    == "expected start, temp, turn, split, merge, ship or discard after the date"
   expect mistake("2026-05-01 start A B") == "expected 'DATE start PILE'"
   expect mistake("2026-05-01 temp A") == "expected 'DATE temp PILE DEGREES...'"
   expect mistake("2026-05-01 turn A 5") == "expected 'DATE turn PILE'"
   expect mistake("2026-05-01 split A into B") == "expected 'DATE split PILE into PILE PILE...'"
   expect mistake("2026-05-01 merge A into B") == "expected 'DATE merge PILE PILE... into PILE'"
+  expect mistake("2026-05-01 ship {each("A", "A into T1", "A B as T1", "A as T1 T2")}")
+    == "expected 'DATE ship PILE as LOAD'"
   expect mistake("2026-05-01 discard A B") == "expected 'DATE discard PILE'"
 }
 
@@ -70,6 +73,7 @@ test "names that would mislead are refused" {
   expect mistake("2026-05-01 merge A B C A into D") == "pile A is listed twice"
   expect mistake("2026-05-01 split A into B B") == "pile B is listed twice"
   expect mistake("2026-05-01 split A into B into C") == "'into' can't be the name of a pile"
+  expect mistake("2026-05-01 ship A as into") == "'into' can't be the name of a load"
   expect mistake("2026-05-01 start A\u{1b}") == "the name 'A\u{1b}' has a control character in it"
 }
 
@@ -98,6 +102,7 @@ const sample_entries: List<Text> = [
   "2026-05-01 turn A",
   "2026-05-01 split A into B C",
   "2026-05-01 merge D E into F",
+  "2026-05-01 ship A as T1",
   "2026-05-01 discard A",
 ]
 
@@ -158,6 +163,7 @@ test "a comment can mention a date or a verb" {
 test "a pile can be named after a date or a verb" {
   expect event("temp 2026-05-01 60") == :observe("2026-05-01", [:reading(60)])
   expect event("merge turn 2026-04-01 into start") == :merge(["turn", "2026-04-01"], "start")
+  expect event("ship as as ship") == :ship("as", "ship")
 }
 
 // The rule can't tell these from an entry that was struck out, and README.md says so.

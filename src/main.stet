@@ -1,7 +1,7 @@
 // windrow LOG
 //
-// Exits with 0 if every pile passes, 1 if any falls short, 2 if the log or the command line can't
-// be used, and 3 if the report couldn't be written.
+// Exits with 0 if every pile and load passes, 1 if any falls short, 2 if the log or the command
+// line can't be used, and 3 if the report couldn't be written.
 import cli
 import io
 import system
@@ -19,9 +19,10 @@ import ./turnings { Turnings }
 //   2026-05-02 turn A
 //   2026-05-03 split A into B C
 //   2026-05-04 merge B C into D
-//   2026-06-02 discard D
+//   2026-06-01 ship D as T1
+//   2026-06-02 discard E
 //
-// Exits with 0 if every pile passes, 1 if any falls short, and 2 if the log can't be used.
+// Exits with 0 if every pile and load passes, 1 if any falls short, and 2 if the log can't be used.
 data Options {
   log: cli.FileOrDash,  // the log to check, or - for standard input
 }

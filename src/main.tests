@@ -275,8 +275,69 @@ test "an invisible character doesn't give one name both PASS and FAIL" with scen
   })
 }
 
+// Its fifteenth day is 2026-05-15, and its log has 21 lines.
+fn finished_pile() -> Text { hot_pile(15, [1, 4, 7, 10, 13]) }
+
+test "a load that had passed is listed, whatever its last day and its name bring" with scenarios {
+  log = finished_pile() + """
+    2026-05-16 split A into B C
+    2026-05-16 temp B 40
+    2026-05-16 ship B as T1
+    2026-05-16 start B
+    2026-05-16 temp B 30
+    2026-05-17 discard B
+    """
+  report = """
+    Passing at the end of 2026-05-17: 1 of 1 pile
+
+    C: PASS
+      Material started as A on 2026-05-01 (line 1)
+        qualified 2026-05-01 to 2026-05-15
+
+    Shipped:
+      T1: PASS, B on 2026-05-16
+
+    Discarded:
+      B on 2026-05-17
+
+    Judged as part of the piles above:
+      A: split into B, C on 2026-05-16
+
+    """
+  with_tool(() => {
+    expect run_command("-", input: log) == CommandResult { stdout: report }
+  })
+}
+
+test "loads that leave on their fifteenth day fail, and are named in order" with scenarios {
+  log = finished_pile() + """
+    2026-05-15 split A into B C D
+    2026-05-15 ship D as T9
+    2026-05-15 ship B as T1
+    """
+  report = """
+    Passing at the end of 2026-05-15: 1 of 1 pile
+    Shipped without passing: T9, T1
+
+    C: PASS
+      Material started as A on 2026-05-01 (line 1)
+        qualified 2026-05-01 to 2026-05-15
+
+    Shipped:
+      T9: FAIL, D on 2026-05-15
+      T1: FAIL, B on 2026-05-15
+
+    Judged as part of the piles above:
+      A: split into B, C, D on 2026-05-15
+
+    """
+  with_tool(() => {
+    expect run_command("-", input: log) == CommandResult { exit_code: 1, stdout: report }
+  })
+}
+
 test "a failed pile that's discarded doesn't spoil the exit code" with scenarios {
-  log = hot_pile(15, [1, 4, 7, 10, 13]) + "2026-05-15 start B\n2026-05-15 discard B\n"
+  log = finished_pile() + "2026-05-15 start B\n2026-05-15 discard B\n"
   with_tool(() => {
     expect run_command("-", input: log)
       == CommandResult { stdout: passing_report + "\nDiscarded:\n  B on 2026-05-15\n" }

@@ -16,7 +16,7 @@ pub spec fn is_plausible(entry: Entry) -> Bool {
 pub spec fn makes(event: Event, name: Str) -> Bool {
   match event {
     :start(pile) => pile == name
-    :observe(_, _) | :discard(_) => false
+    :observe(_, _) | :ship(_, _) | :discard(_) => false
     :split(_, pieces) => any piece in pieces { piece == name }
     :merge(_, merged) => merged == name
   }
@@ -26,7 +26,7 @@ pub spec fn makes(event: Event, name: Str) -> Bool {
 pub spec fn ends(event: Event, name: Str) -> Bool {
   match event {
     :start(_) | :observe(_, _) => false
-    :split(pile, _) | :discard(pile) => pile == name
+    :split(pile, _) | :ship(pile, _) | :discard(pile) => pile == name
     :merge(piles, _) => any pile in piles { pile == name }
   }
 }
@@ -36,8 +36,12 @@ pub spec fn is_standing(log: [Entry], name: Str) -> Bool {
   makes(last.event, name) or (is_standing(log[..log.size - 1], name) and not ends(last.event, name))
 }
 
-// Whether the entry can come next: it's in date order, the piles that it needs are standing, and it
-// puts no pile in the place of another.
+pub spec fn was_shipped(log: [Entry], number: Str) -> Bool {
+  any entry in log { entry.event is :ship(_, load) and load == number }
+}
+
+// Whether the entry can come next: it's in date order, the piles that it needs are standing, it
+// puts no pile in the place of another, and it ships no load number a second time.
 pub spec fn can_follow(log: [Entry], entry: Entry) -> Bool {
   (log.last() is not some(last) or last.date.day_number() <= entry.date.day_number())
     and match entry.event {
@@ -47,6 +51,7 @@ pub spec fn can_follow(log: [Entry], entry: Entry) -> Bool {
         and every piece in pieces { piece == pile or not is_standing(log, piece) }
       :merge(piles, merged) => (every pile in piles { is_standing(log, pile) })
         and (ends(entry.event, merged) or not is_standing(log, merged))
+      :ship(pile, load) => is_standing(log, pile) and not was_shipped(log, load)
     }
 }
 
@@ -73,6 +78,24 @@ pub spec fn routes(log: [Entry], name: Str, batch: Int) -> [[Record]] {
   }
 }
 
+// The routes of the pile that was shipped as this load, as they were when it left.
+pub spec fn load_routes(log: [Entry], number: Str, batch: Int) -> [[Record]] {
+  last = log.last() else return []
+  before = log[..log.size - 1]
+  match last.event {
+    :ship(pile, load) if load == number => routes(before, pile, batch)
+    else => load_routes(before, number, batch)
+  }
+}
+
+pub spec fn shipping_day(log: [Entry], number: Str) -> Int {
+  last = log.last() else return 0
+  match last.event {
+    :ship(_, load) if load == number => last.date.day_number()
+    else => shipping_day(log[..log.size - 1], number)
+  }
+}
+
 // Piles are judged when the log's last day has ended, and so on the day after it.
 pub spec fn judgment_day(log: [Entry]) -> Int {
   if log.last() is some(last) { last.date.day_number() + 1 } else { 0 }
@@ -85,8 +108,21 @@ pub spec fn pile_passes(log: [Entry], name: Str) -> Bool {
   }
 }
 
-pub spec fn site_passes(log: [Entry]) -> Bool {
-  log.size > 0 and every name: Text {
-    if is_standing(log, name) { pile_passes(log, name) }
+// Whether every portion of the load had qualified along its own history, before the day it left.
+pub spec fn load_passes(log: [Entry], number: Str) -> Bool {
+  every batch: Size {
+    every history in load_routes(log, number, batch) {
+      has_qualified(history, shipping_day(log, number))
+    }
   }
+}
+
+pub spec fn site_passes(log: [Entry]) -> Bool {
+  log.size > 0
+    and (every name: Text {
+      if is_standing(log, name) { pile_passes(log, name) }
+    })
+    and every number: Text {
+      if was_shipped(log, number) { load_passes(log, number) }
+    }
 }

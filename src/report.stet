@@ -1,6 +1,7 @@
 // Words the survey for a site manager.
 import time
 import ./history { Celsius }
+import ./loads { Loads }
 import ./material { Material }
 import ./meaning { is_standing, pile_passes }
 import ./pile { Pile }
@@ -45,20 +46,32 @@ pub fn write(survey: Survey) -> Text {
       }
       :gone(fate) => match fate.change {
         :split(_) | :merged(_) => gone.add("  {name}: {fate.describe()}\n")
-        :discarded => {}
+        :shipped(_) | :discarded => {}
       }
     }
   }
 
   summary =
     "Passing at the end of {survey.date}: {passing} of {standing.with_noun("pile", "piles")}\n"
-  discards = titled("Discarded", list_discards(survey.discards))
-  summary + piles + discards + titled("Judged as part of the piles above", gone)
+  failures = loads.failures(survey.loads)
+  alert = if failures.is_empty() { "" } else { "Shipped without passing: {failures.join(", ")}\n" }
+  shipped = titled("Shipped", list_loads(survey.loads))
+  discarded = titled("Discarded", list_discards(survey.discards))
+  summary + alert + piles + shipped + discarded + titled("Judged as part of the piles above", gone)
 }
 
 // A section is left out if it has no lines.
 fn titled(title: Str, lines: Str) -> Text {
   if lines.is_empty() { "" } else { "\n{title}:\n{lines}" }
+}
+
+fn list_loads(shipped: Loads) -> Text {
+  var lines = ""
+  for number, load in shipped {
+    lines.add("  {number}: {verdict(load.pile)}, {load.name} on {load.date}\n")
+  }
+
+  lines
 }
 
 fn list_discards(discards: [Discard]) -> Text {
@@ -67,10 +80,14 @@ fn list_discards(discards: [Discard]) -> Text {
   lines
 }
 
+fn verdict(pile: Pile) -> Str {
+  if pile.passes() { "PASS" } else { "FAIL" }
+}
+
 fn describe_pile(name: Str, pile: Pile, batches: [Batch]) -> Text {
   claim heading(name, pile.passes()).is_prefix_of(result.bytes)
 
-  var text = "{name}: {if pile.passes() { "PASS" } else { "FAIL" }}\n"
+  var text = "{name}: {verdict(pile)}\n"
   for id in pile.batches.keys().sorted() {
     text.add(describe_material(batches[id], pile.batches[id]))
   }

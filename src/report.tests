@@ -26,7 +26,7 @@ fn Route.qualifies(self, first: Int) -> Bool {
 }
 
 fn Route.first_period(self, last_day: Int) -> Int? {
-  for first in 0..=last_day {
+  for first in 0..=last_day - 14 {
     if @qualifies(first) { return first }
   }
 
@@ -63,9 +63,17 @@ fn Route.shortfall(self, last_day: Int) -> Shortfall {
   Shortfall { best: attempts.last(), latest }
 }
 
+// A load keeps the routes that its pile had when it left.
+type Shipment { number: Text, name: Text, day: Int, routes: List<Route> }
+
+fn Shipment.passes(self) -> Bool {
+  @routes.all(route => route.first_period(@day - 1) is not none)
+}
+
 type Model {
   piles: Map<Text, List<Route>> = Map(),
   fates: Map<Text, Text> = Map(),  // How each name came to an end, unless its pile left the site.
+  shipments: List<Shipment> = [],
   discards: List<Text> = [],
   log: List<Text> = [],
   last_day: Int = 0,
@@ -116,6 +124,12 @@ fn Model.take_out(edit self, name: Str) -> List<Route> {
   @piles.swap_remove(name) else panic("it's standing")
 }
 
+fn Model.ship(edit self, day: Int, name: Str, number: Str) {
+  @note(day, "ship {name} as {number}")
+  routes = @take_out(name)
+  @shipments.push(Shipment { number, name, day, routes })
+}
+
 fn Model.discard(edit self, day: Int, name: Str) {
   @note(day, "discard {name}")
   _ = @take_out(name)
@@ -152,7 +166,12 @@ fn Model.rearrange(edit self, edit rng: random.Rng, day: Int) {
 fn Model.dispatch(edit self, edit rng: random.Rng, day: Int) {
   if rng.below(if day < 13 { 20 } else { 5 }) > 0 { return }
   name = names[rng.below(names.size)]
-  if @piles.has(name) { @discard(day, name) }
+  if not @piles.has(name) { return }
+  if rng.below(4) == 0 { return @discard(day, name) }
+
+  // The first loads share their numbers with piles, in another order.
+  count = @shipments.size
+  @ship(day, name, if count < names.size { names[names.size - 1 - count] } else { "T{count}" })
 }
 
 // One to four readings, of which a single one is sometimes too cold.
@@ -212,9 +231,10 @@ fn expect_material(material: Material, routes: [Route], last_day: Int) {
   }
 }
 
-// The names in the order that the log first has them.
+// The names in the order that the log first has them for a pile.
 fn Model.names_in_order(self) -> List<Text> {
-  words = @log.flat_map(line => line.words().map(word => copy word))
+  lines = @log.filter(line => not line.contains("ship"))
+  words = lines.flat_map(line => line.words().map(word => copy word))
   Set.of(words.filter(word => names.has(word))).keys()
 }
 
@@ -232,9 +252,22 @@ fn Model.batch_entry(self, line: Int, material: Material) -> Text {
   "  Material started as {name} on {started} (line {line})\n{prefix}{findings.join(prefix)}"
 }
 
+fn Model.failures(self) -> List<Text> {
+  @shipments.filter(load => not load.passes()).map(load => copy load.number)
+}
+
+fn Shipment.report_line(self) -> Text {
+  left = "{@name} on {time.Date.from_day_number(@day)}"
+  "  {@number}: {if @passes() { "PASS" } else { "FAIL" }}, {left}\n"
+}
+
 // The whole report, with every verdict, pile and batch taken from the model.
 fn Model.report(self, survey: Survey) -> Text {
   var body = "", gone = "", passing = 0
+  if not @failures().is_empty() {
+    body.add("Shipped without passing: {@failures().join(", ")}\n")
+  }
+
   for name in @names_in_order() {
     routes = @piles.get(name) else {
       if @fates.get(name) is some(fate) { gone.add("  {name}: {fate}\n") }
@@ -251,6 +284,8 @@ fn Model.report(self, survey: Survey) -> Text {
     }
   }
 
+  if not @shipments.is_empty() { body.add("\nShipped:\n") }
+  for load in @shipments { body.add(load.report_line()) }
   if not @discards.is_empty() { body.add("\nDiscarded:\n{@discards.join("")}") }
   if not gone.is_empty() { body.add("\nJudged as part of the piles above:\n{gone}") }
   piles = @piles.size.with_noun("pile", "piles")
@@ -278,7 +313,7 @@ fn expect_agreement(model: Model) -> List<Bool> {
     }
   }
 
-  expect survey.passes() == all_pass
+  expect survey.passes() == (all_pass and model.failures().is_empty())
   verdicts
 }
 

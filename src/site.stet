@@ -3,6 +3,7 @@ import time
 import ./entry { Entry, Mistake }
 import ./guarantees
 import ./history { qualifies }
+import ./loads { Loads }
 import ./meaning {
   batch_count, can_follow, is_standing, is_valid, judgment_day, pile_passes, routes, site_passes,
 }
@@ -18,6 +19,7 @@ pub type Site {
   last_date: time.Date? = none,
   batches: List<Batch> = [],  // A pile's BatchIds are positions in this.
   slots: Slots = Map(),       // These are in the order that the log first names them.
+  loads: Loads = Map(),
   discards: List<Discard> = [],
 
   pub readonly log: ProofOnly<List<Entry>> = proof_only([]),  // The entries that were applied.
@@ -32,6 +34,7 @@ pub type Survey {
   pub readonly date: time.Date,
   pub readonly batches: List<Batch>,
   pub readonly slots: Slots,
+  pub readonly loads: Loads,
   pub readonly discards: List<Discard>,
   pub readonly log: ProofOnly<List<Entry>>,
 }
@@ -93,6 +96,7 @@ pub fn Site.apply(edit self, entry: Entry, line_number: Int) {
     :observe(name, observations) => yard.observe(edit @slots, name, observations, today)
     :split(name, pieces) => yard.split(edit @slots, name, pieces, date)
     :merge(names, into) => yard.merge(edit @slots, names, into, date)
+    :ship(name, number) => loads.ship(edit @loads, edit @slots, name, number, date, line_number)
     :discard(name) => {
       _ = yard.take_out(edit @slots, name, Fate { date, change: :discarded })
       @discards.push(Discard { name, date })
@@ -114,7 +118,7 @@ pub fn Site.finish(take self) -> Survey? {
   date = try @last_date
   var slots = take @slots
   yard.advance_all(edit slots, date.day_number() + 1)
-  Survey { date, batches: @batches, slots, discards: @discards, log: @log }
+  Survey { date, batches: @batches, slots, loads: @loads, discards: @discards, log: @log }
 }
 
 pub fn Survey.passes(self) -> Bool {
@@ -130,4 +134,5 @@ pub fn Survey.passes(self) -> Bool {
   }
 
   @slots.all((_, slot) => slot is not :standing(pile) or pile.passes())
+    and loads.failures(@loads).is_empty()
 }

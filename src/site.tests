@@ -32,7 +32,8 @@ test "splits and merges carry batches along, and may keep a name" {
 test "a name that's used again has none of its old history" {
   expect contents([start_a, "2026-05-02 split A into B C", "2026-05-02 start A"])
     == ["A [1]", "B [0]", "C [0]"]
-  expect contents([start_a, "2026-05-02 discard A", "2026-05-02 start A"]) == ["A [1]"]
+  departure = each("discard A", "ship A as T1", "ship A as A")
+  expect contents([start_a, "2026-05-02 {departure}", "2026-05-02 start A"]) == ["A [1]"]
 }
 
 test "names are case-sensitive" {
@@ -40,12 +41,15 @@ test "names are case-sensitive" {
 }
 
 test "an entry has to name a pile that's standing" {
-  event = each("temp A 60", "turn A", "split A into X Y", "merge B A into X", "discard A")
+  event =
+    each("temp A 60", "turn A", "split A into X Y", "merge B A into X", "ship A as T2", "discard A")
   expect mistake([start_b, "2026-05-02 {event}"]) == "pile A hasn't been started"
   expect mistake([start_a, "2026-05-02 split A into B C", "2026-05-02 {event}"])
     == "pile A is gone: it was split into B, C on 2026-05-02"
   expect mistake([start_a, start_b, "2026-05-02 merge A B into B", "2026-05-02 {event}"])
     == "pile A is gone: it was merged into B on 2026-05-02"
+  expect mistake([start_a, start_b, "2026-05-02 ship A as T1", "2026-05-02 {event}"])
+    == "pile A is gone: it was shipped as T1 on 2026-05-02"
   expect mistake([start_a, start_b, "2026-05-02 discard A", "2026-05-02 {event}"])
     == "pile A is gone: it was discarded on 2026-05-02"
 }
@@ -60,6 +64,17 @@ test "no pile is replaced by another of the same name" {
   event = each("start A", "split B into A X", "split B into X Y A", "merge B C into A")
   expect mistake([start_a, start_b, "2026-05-01 start C", "2026-05-02 {event}"])
     == "there's already a pile named A"
+}
+
+test "a load number is shipped only once" {
+  expect mistake([start_a, start_b, "2026-05-02 ship A as T1", "2026-05-03 ship B as T1"])
+    == "load T1 was already shipped on 2026-05-02"
+}
+
+test "a load number isn't a pile's name, even if they match" {
+  expect contents([start_a, start_b, "2026-05-02 ship A as B"]) == ["B [1]"]
+  expect mistake([start_a, "2026-05-02 ship A as T1", "2026-05-02 turn T1"])
+    == "pile T1 hasn't been started"
 }
 
 test "dates can't go back" {

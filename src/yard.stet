@@ -8,12 +8,13 @@ import ./pile { BatchId, Pile }
 
 // How a pile came to an end.
 pub data Fate { date: time.Date, change: Change }
-pub type Change = split(pieces: List<Text>) | merged(into: Text) | discarded
+pub type Change = split(pieces: List<Text>) | merged(into: Text) | shipped(load: Text) | discarded
 
 pub fn Fate.describe(self) -> Text {
   match @change {
     :split(pieces) => "split into {pieces.join(", ")} on {@date}"
     :merged(into) => "merged into {into} on {@date}"
+    :shipped(load) => "shipped as {load} on {@date}"
     :discarded => "discarded on {@date}"
   }
 }
