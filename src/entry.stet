@@ -14,6 +14,7 @@ pub type Event =
   | merge(piles: Names, merged: Text)
   | ship(pile: Text, load: Text)
   | discard(pile: Text)
+  | recall(load: Text, pile: Text)
 
 // What's wrong with a line, in words for whoever keeps the log.
 pub data Mistake { message: Text }
@@ -36,6 +37,7 @@ spec fn spells(words: [List<u8>], event: Event) -> Bool {
     :merge(piles, merged) => words == ["merge"] + piles + ["into", merged]
     :ship(pile, load) => words == ["ship", pile, "as", load]
     :discard(pile) => words == ["discard", pile]
+    :recall(load, pile) => words == ["recall", load, "into", pile]
   }
 }
 
@@ -48,7 +50,7 @@ spec fn spells_reading(word: [u8], observation: Observation) -> Bool {
 pub spec fn holds_second_entry(words: [List<u8>]) -> Bool {
   any at in 1..words.size - 1 {
     has_date_shape_at_end(words[at])
-      and ["start", "temp", "turn", "split", "merge", "ship", "discard"].any(
+      and ["start", "temp", "turn", "split", "merge", "ship", "discard", "recall"].any(
         verb => words[at + 1] == verb
       )
       and any earlier in words[..at] { earlier.any(byte => byte != '#') }
@@ -118,7 +120,7 @@ fn check_is_one_entry(words: [Str]) {
 }
 
 fn is_verb(word: Str) -> Bool {
-  word is "start" | "temp" | "turn" | "split" | "merge" | "ship" | "discard"
+  word is "start" | "temp" | "turn" | "split" | "merge" | "ship" | "discard" | "recall"
 }
 
 // The date needn't be a real one.
@@ -147,8 +149,10 @@ fn parse_event(words: [Str]) -> Event {
     ["ship", ..] => fail expected("ship PILE as LOAD")
     ["discard", pile] => :discard(parse_name(pile))
     ["discard", ..] => fail expected("discard PILE")
+    ["recall", load, "into", pile] => :recall(parse_name(load, "load"), parse_name(pile))
+    ["recall", ..] => fail expected("recall LOAD into PILE")
     else => fail Mistake {
-      message: "expected start, temp, turn, split, merge, ship or discard after the date",
+      message: "expected start, temp, turn, split, merge, ship, discard or recall after the date",
     }
   }
 }

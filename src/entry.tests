@@ -17,6 +17,7 @@ test "each kind of event is read" {
   expect event("merge A B C into D") == :merge(["A", "B", "C"], "D")
   expect event("ship A as T1") == :ship("A", "T1")
   expect event("discard A") == :discard("A")
+  expect event("recall T1 into C") == :recall("T1", "C")
 }
 
 test "a comment begins at a word that begins with #" {
@@ -57,7 +58,7 @@ test "a number above 100 can be a name, or be in a comment" {
 
 test "an event with the wrong words is refused" {
   expect mistake(each("2026-05-01", "2026-05-01 water A"))
-    == "expected start, temp, turn, split, merge, ship or discard after the date"
+    == "expected start, temp, turn, split, merge, ship, discard or recall after the date"
   expect mistake("2026-05-01 start A B") == "expected 'DATE start PILE'"
   expect mistake("2026-05-01 temp A") == "expected 'DATE temp PILE DEGREES...'"
   expect mistake("2026-05-01 turn A 5") == "expected 'DATE turn PILE'"
@@ -66,6 +67,8 @@ test "an event with the wrong words is refused" {
   expect mistake("2026-05-01 ship {each("A", "A into T1", "A B as T1", "A as T1 T2")}")
     == "expected 'DATE ship PILE as LOAD'"
   expect mistake("2026-05-01 discard A B") == "expected 'DATE discard PILE'"
+  expect mistake("2026-05-01 recall {each("T1", "T1 as C", "T1 T2 into C", "T1 into C D")}")
+    == "expected 'DATE recall LOAD into PILE'"
 }
 
 test "names that would mislead are refused" {
@@ -73,7 +76,8 @@ test "names that would mislead are refused" {
   expect mistake("2026-05-01 merge A B C A into D") == "pile A is listed twice"
   expect mistake("2026-05-01 split A into B B") == "pile B is listed twice"
   expect mistake("2026-05-01 split A into B into C") == "'into' can't be the name of a pile"
-  expect mistake("2026-05-01 ship A as into") == "'into' can't be the name of a load"
+  expect mistake("2026-05-01 {each("ship A as into", "recall into into A")}")
+    == "'into' can't be the name of a load"
   expect mistake("2026-05-01 start A\u{1b}") == "the name 'A\u{1b}' has a control character in it"
 }
 
@@ -104,6 +108,7 @@ const sample_entries: List<Text> = [
   "2026-05-01 merge D E into F",
   "2026-05-01 ship A as T1",
   "2026-05-01 discard A",
+  "2026-05-01 recall T1 into C",
 ]
 
 test "two lines are never read as one, whichever line break is between them" {

@@ -12,7 +12,10 @@ pub data Load {
 
   // The pile as it left. Its shipping day never ends, so that day has no say in its verdict.
   pile: Pile,
+  recall: Recall? = none,
 }
+
+pub data Recall { into: Text, date: time.Date }
 
 pub type Loads = Map<Text, Load>  // These are in the order that they left.
 
@@ -35,7 +38,23 @@ pub fn ship(
   loads[number] = Load { name, date, line_number, pile }
 }
 
-// The numbers of the loads that left without passing.
+// The pile that comes back is a copy, so nothing that happens to it can change the load's verdict.
+pub fn recall(edit loads: Loads, edit slots: Slots, number: Str, into: Str, date: time.Date) {
+  proved require none_is_after(slots, date.day_number())
+  claim none_is_after(slots, date.day_number())
+
+  edit load = loads.get(number) else fail Mistake { message: "load {number} hasn't been shipped" }
+  if load.recall is some(earlier) {
+    fail Mistake { message: "load {number} was already recalled on {earlier.date}" }
+  }
+
+  yard.bring_back(edit slots, into, load.pile, date.day_number())
+  load.recall = Recall { into, date }
+}
+
+// The numbers of the loads that left without passing, and haven't been recalled.
 pub fn failures(loads: Loads) -> List<Text> {
-  loads.filter_map((number, load) => if load.pile.passes() { none } else { copy number })
+  loads.filter_map((number, load) => {
+    if load.recall is none and not load.pile.passes() { copy number } else { none }
+  })
 }

@@ -1,6 +1,6 @@
 // windrow LOG
 //
-// Exits with 0 if every pile and load passes, 1 if any falls short, 2 if the log or the command
+// Exits with 0 if all that's judged passes, 1 if any of it falls short, 2 if the log or the command
 // line can't be used, and 3 if the report couldn't be written.
 import cli
 import io
@@ -20,9 +20,11 @@ import ./turnings { Turnings }
 //   2026-05-03 split A into B C
 //   2026-05-04 merge B C into D
 //   2026-06-01 ship D as T1
-//   2026-06-02 discard E
+//   2026-06-02 recall T1 into E
+//   2026-06-03 discard E
 //
-// Exits with 0 if every pile and load passes, 1 if any falls short, and 2 if the log can't be used.
+// Exits with 0 if every standing pile and every unrecalled load passes, 1 if any falls short, and 2
+// if the log can't be used.
 data Options {
   log: cli.FileOrDash,  // the log to check, or - for standard input
 }

@@ -336,6 +336,63 @@ test "loads that leave on their fifteenth day fail, and are named in order" with
   })
 }
 
+test "a recall doesn't wipe out a cold reading on the shipping day" with scenarios {
+  log = hot_pile(14, [1, 4, 7, 10, 13]) + """
+    2026-05-15 temp A 50
+    2026-05-15 ship A as T1
+    2026-05-15 recall T1 into R
+    2026-05-15 temp R 60
+    2026-05-16 temp R 60
+    """
+  report = """
+    Passing at the end of 2026-05-16: 0 of 1 pile
+
+    R: FAIL
+      Material started as A on 2026-05-01 (line 1)
+        falls short: only 14 of 15 days in its longest run, 2026-05-01 to 2026-05-14
+          broken by 50 °C on 2026-05-15
+          now: 1 day above 55 °C since 2026-05-16, with 0 turnings
+
+    Shipped:
+      T1: FAIL, A on 2026-05-15, recalled into R on 2026-05-15
+
+    """
+  with_tool(() => {
+    expect run_command("-", input: log) == CommandResult { exit_code: 1, stdout: report }
+  })
+}
+
+test "the shipping day can complete a recalled pile's period, but not the load's" with scenarios {
+  log = finished_pile() + """
+    2026-05-15 ship A as T1
+    2026-05-18 recall T1 into A
+    2026-05-19 ship A as T2
+    """
+  report = """
+    Passing at the end of 2026-05-19: 0 of 0 piles
+
+    Shipped:
+      T1: FAIL, A on 2026-05-15, recalled into A on 2026-05-18
+      T2: PASS, A on 2026-05-19
+
+    """
+  with_tool(() => {
+    expect run_command("-", input: log) == CommandResult { stdout: report }
+  })
+}
+
+test "a day away from the site breaks a recalled pile's run" with scenarios {
+  log = hot_pile(14, [1, 4, 7, 10, 13]) + """
+    2026-05-14 ship A as T1
+    2026-05-16 recall T1 into A
+    2026-05-16 temp A 60
+    """
+  with_tool(() => {
+    outcome = run_command("-", input: log)
+    expect outcome.exit_code == 1 and outcome.stdout.contains("broken by no reading on 2026-05-15")
+  })
+}
+
 test "a failed pile that's discarded doesn't spoil the exit code" with scenarios {
   log = finished_pile() + "2026-05-15 start B\n2026-05-15 discard B\n"
   with_tool(() => {

@@ -15,7 +15,7 @@ pub spec fn is_plausible(entry: Entry) -> Bool {
 // Whether the event leaves a new pile under this name.
 pub spec fn makes(event: Event, name: Str) -> Bool {
   match event {
-    :start(pile) => pile == name
+    :start(pile) | :recall(_, pile) => pile == name
     :observe(_, _) | :ship(_, _) | :discard(_) => false
     :split(_, pieces) => any piece in pieces { piece == name }
     :merge(_, merged) => merged == name
@@ -25,7 +25,7 @@ pub spec fn makes(event: Event, name: Str) -> Bool {
 // Whether the event puts an end to the pile that had this name.
 pub spec fn ends(event: Event, name: Str) -> Bool {
   match event {
-    :start(_) | :observe(_, _) => false
+    :start(_) | :observe(_, _) | :recall(_, _) => false
     :split(pile, _) | :ship(pile, _) | :discard(pile) => pile == name
     :merge(piles, _) => any pile in piles { pile == name }
   }
@@ -40,8 +40,17 @@ pub spec fn was_shipped(log: [Entry], number: Str) -> Bool {
   any entry in log { entry.event is :ship(_, load) and load == number }
 }
 
+pub spec fn was_recalled(log: [Entry], number: Str) -> Bool {
+  any entry in log { entry.event is :recall(load, _) and load == number }
+}
+
+// Whether the load has left, and hasn't come back.
+pub spec fn is_away(log: [Entry], number: Str) -> Bool {
+  was_shipped(log, number) and not was_recalled(log, number)
+}
+
 // Whether the entry can come next: it's in date order, the piles that it needs are standing, it
-// puts no pile in the place of another, and it ships no load number a second time.
+// puts no pile in the place of another, and it ships only a new load or recalls one that's away.
 pub spec fn can_follow(log: [Entry], entry: Entry) -> Bool {
   (log.last() is not some(last) or last.date.day_number() <= entry.date.day_number())
     and match entry.event {
@@ -52,6 +61,7 @@ pub spec fn can_follow(log: [Entry], entry: Entry) -> Bool {
       :merge(piles, merged) => (every pile in piles { is_standing(log, pile) })
         and (ends(entry.event, merged) or not is_standing(log, merged))
       :ship(pile, load) => is_standing(log, pile) and not was_shipped(log, load)
+      :recall(load, pile) => is_away(log, load) and not is_standing(log, pile)
     }
 }
 
@@ -74,6 +84,7 @@ pub spec fn routes(log: [Entry], name: Str, batch: Int) -> [[Record]] {
       .map(history => history + records(observations, last.date.day_number()))
     :split(pile, _) if makes(last.event, name) => routes(before, pile, batch)
     :merge(piles, merged) if merged == name => piles.flat_map(pile => routes(before, pile, batch))
+    :recall(load, pile) if pile == name => load_routes(before, load, batch)
     else => if ends(last.event, name) { [] } else { routes(before, name, batch) }
   }
 }
@@ -123,6 +134,6 @@ pub spec fn site_passes(log: [Entry]) -> Bool {
       if is_standing(log, name) { pile_passes(log, name) }
     })
     and every number: Text {
-      if was_shipped(log, number) { load_passes(log, number) }
+      if is_away(log, number) { load_passes(log, number) }
     }
 }

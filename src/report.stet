@@ -68,7 +68,9 @@ fn titled(title: Str, lines: Str) -> Text {
 fn list_loads(shipped: Loads) -> Text {
   var lines = ""
   for number, load in shipped {
-    lines.add("  {number}: {verdict(load.pile)}, {load.name} on {load.date}\n")
+    lines.add("  {number}: {verdict(load.pile)}, {load.name} on {load.date}")
+    if load.recall is some(recall) { lines.add(", recalled into {recall.into} on {recall.date}") }
+    lines.add("\n")
   }
 
   lines

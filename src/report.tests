@@ -64,7 +64,7 @@ fn Route.shortfall(self, last_day: Int) -> Shortfall {
 }
 
 // A load keeps the routes that its pile had when it left.
-type Shipment { number: Text, name: Text, day: Int, routes: List<Route> }
+type Shipment { number: Text, name: Text, day: Int, routes: List<Route>, recall: Text? = none }
 
 fn Shipment.passes(self) -> Bool {
   @routes.all(route => route.first_period(@day - 1) is not none)
@@ -136,6 +136,12 @@ fn Model.discard(edit self, day: Int, name: Str) {
   @discards.push("  {name} on {time.Date.from_day_number(day)}\n")
 }
 
+fn Model.recall(edit self, day: Int, at: Int, name: Str) {
+  @note(day, "recall {@shipments[at].number} into {name}")
+  @piles[name] = @shipments[at].routes
+  @shipments[at].recall = "into {name} on {time.Date.from_day_number(day)}"
+}
+
 const names: List<Text> = ["A", "B", "C", "D", "E"]
 
 // Two or more of the choices, in any order.
@@ -162,11 +168,17 @@ fn Model.rearrange(edit self, edit rng: random.Rng, day: Int) {
   }
 }
 
-// Sometimes takes a pile off the site, and more often once it could have qualified.
+// Sometimes takes a pile off the site, and more often once it could have qualified. A load may come
+// back within two days, so that its run is only sometimes broken.
 fn Model.dispatch(edit self, edit rng: random.Rng, day: Int) {
-  if rng.below(if day < 13 { 20 } else { 5 }) > 0 { return }
   name = names[rng.below(names.size)]
-  if not @piles.has(name) { return }
+  if not @piles.has(name) {
+    at = @shipments.find_last_where(load => load.recall is none) else return
+    if day <= @shipments[at].day + 2 and rng.below(4) == 0 { @recall(day, at, name) }
+    return
+  }
+
+  if rng.below(if day < 13 { 20 } else { 5 }) > 0 { return }
   if rng.below(4) == 0 { return @discard(day, name) }
 
   // The first loads share their numbers with piles, in another order.
@@ -233,8 +245,11 @@ fn expect_material(material: Material, routes: [Route], last_day: Int) {
 
 // The names in the order that the log first has them for a pile.
 fn Model.names_in_order(self) -> List<Text> {
-  lines = @log.filter(line => not line.contains("ship"))
-  words = lines.flat_map(line => line.words().map(word => copy word))
+  words = @log.flat_map(line => match line.words().list() {
+    [_, "ship", pile, _, _] | [_, "recall", _, _, pile] => [copy pile]
+    else => line.words().map(word => copy word)
+  })
+
   Set.of(words.filter(word => names.has(word))).keys()
 }
 
@@ -253,12 +268,13 @@ fn Model.batch_entry(self, line: Int, material: Material) -> Text {
 }
 
 fn Model.failures(self) -> List<Text> {
-  @shipments.filter(load => not load.passes()).map(load => copy load.number)
+  @shipments.filter(load => load.recall is none and not load.passes()).map(load => copy load.number)
 }
 
 fn Shipment.report_line(self) -> Text {
   left = "{@name} on {time.Date.from_day_number(@day)}"
-  "  {@number}: {if @passes() { "PASS" } else { "FAIL" }}, {left}\n"
+  back = if @recall is some(recall) { ", recalled {recall}" } else { "" }
+  "  {@number}: {if @passes() { "PASS" } else { "FAIL" }}, {left}{back}\n"
 }
 
 // The whole report, with every verdict, pile and batch taken from the model.
@@ -327,6 +343,21 @@ test "the random sites have many merged piles that pass, and many that fail" {
   var verdicts = List<Bool>()
   for seed in 0..200 { verdicts.append(expect_agreement(random_site(u64(seed)))) }
   expect verdicts.count(passes => passes) >= 30 and verdicts.count(passes => not passes) >= 30
+}
+
+test "the random sites have many loads that pass and that fail, both recalled and not" {
+  var shipments = List<Shipment>()
+  for seed in 0..200 {
+    shipments.append(random_site(u64(seed), has_departures: true).shipments)
+  }
+
+  for passes in [true, false] {
+    for is_recalled in [true, false] {
+      expect shipments.count(
+        load => load.passes() == passes and (load.recall is not none) == is_recalled
+      ) >= 20
+    }
+  }
 }
 
 test "the random sites often merge and split three or more piles at once" {

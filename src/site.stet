@@ -101,6 +101,7 @@ pub fn Site.apply(edit self, entry: Entry, line_number: Int) {
       _ = yard.take_out(edit @slots, name, Fate { date, change: :discarded })
       @discards.push(Discard { name, date })
     }
+    :recall(number, into) => loads.recall(edit @loads, edit @slots, number, into, date)
   }
 
   @last_date = date

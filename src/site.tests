@@ -71,6 +71,31 @@ test "a load number is shipped only once" {
     == "load T1 was already shipped on 2026-05-02"
 }
 
+const ship_a = "2026-05-02 ship A as T1"
+const recall_t1 = "2026-05-03 recall T1 into C"
+
+test "a recalled load stands again, under any free name" {
+  name = each("A", "C", "T1")
+  expect contents([start_b, start_a, ship_a, "2026-05-02 recall T1 into {name}"])
+    == ["B [0]", "{name} [1]"]
+  expect mistake([start_b, start_a, ship_a, "2026-05-02 recall T1 into B"])
+    == "there's already a pile named B"
+}
+
+test "only a load that's away can be recalled" {
+  expect mistake([start_a, recall_t1]) == "load T1 hasn't been shipped"
+  expect mistake([start_a, ship_a, "2026-05-03 recall A into C"]) == "load A hasn't been shipped"
+  expect mistake([start_a, ship_a, recall_t1, "2026-05-04 recall T1 into D"])
+    == "load T1 was already recalled on 2026-05-03"
+}
+
+test "a recall doesn't free the load's number, or bring back its pile's old name" {
+  expect mistake([start_a, ship_a, recall_t1, "2026-05-04 ship C as T1"])
+    == "load T1 was already shipped on 2026-05-02"
+  expect mistake([start_a, ship_a, recall_t1, "2026-05-04 turn A"])
+    == "pile A is gone: it was shipped as T1 on 2026-05-02"
+}
+
 test "a load number isn't a pile's name, even if they match" {
   expect contents([start_a, start_b, "2026-05-02 ship A as B"]) == ["B [1]"]
   expect mistake([start_a, "2026-05-02 ship A as T1", "2026-05-02 turn T1"])

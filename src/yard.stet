@@ -175,6 +175,14 @@ pub fn take_out(edit slots: Slots, name: Str, fate: Fate) -> Pile {
   pile
 }
 
+pub fn bring_back(edit slots: Slots, name: Str, pile: Pile, today: Day) {
+  proved require none_is_after(slots, today) and pile.today <= today
+  claim none_is_after(slots, today)
+
+  check_is_free(slots, name)
+  slots[name] = :standing(pile)
+}
+
 pub fn advance_all(edit slots: Slots, day: Day) {
   proved require none_is_after(slots, day)
   claim every _, slot in slots { slot is not :standing(pile) or pile.today == day }
