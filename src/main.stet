@@ -1,4 +1,4 @@
-// windrow LOG
+// windrow [--load LOAD] LOG
 //
 // Exits with 0 if all that's judged passes, 1 if any of it falls short, 2 if the log or the command
 // line can't be used, and 3 if the report couldn't be written.
@@ -6,7 +6,7 @@ import cli
 import io
 import system
 import ./entry { Entry }
-import ./meaning { is_plausible, is_valid, site_passes }
+import ./meaning { is_plausible, is_valid, load_passes, site_passes, was_shipped }
 import ./report
 import ./site { Site }
 import ./turnings { Turnings }
@@ -25,11 +25,15 @@ import ./turnings { Turnings }
 //
 // Exits with 0 if every standing pile and every unrecalled load passes, 1 if any falls short, and 2
 // if the log can't be used.
+//
+// A load is judged at the end of the day before it left. With --load, exits with 0 if that load
+// passed, 1 if it didn't, and 2 if the log can't be used or never ships it.
 data Options {
+  load: Text?,          // print just this load's certificate, for its buyer
   log: cli.FileOrDash,  // the log to check, or - for standard input
 }
 
-Options is cli.Cli { log as "LOG" }
+Options is cli.Cli { load as "--load LOAD", log as "LOG" }
 
 fn complain(exit_code: u8, message: Str) -> u8 {
   io.report(exit_code, "windrow: {system.unquoted_line(message)}")
@@ -80,17 +84,27 @@ fn read_entry(edit site: Site, edit turnings: Turnings, line: [u8], line_number:
   }
 }
 
-// Prints the log's report, and returns the exit code.
-fn judge(path: Path?) -> u8 {
+// Prints the log's report, or one load's certificate, and returns the exit code.
+fn judge(path: Path?, load: Text?) -> u8 {
   // There's only a verdict on a log that was read to its end, and has no mistake.
   claim if result <= 1 {
     read_site returned _ and entry.parse never failed and is_valid(entries_read())
   }
 
-  claim if result <= 1 { (result == 0) == site_passes(entries_read()) }
-  claim if result <= 1 {
+  claim if result <= 1 and load is none { (result == 0) == site_passes(entries_read()) }
+  claim if result <= 1 and load is none {
     any Site.finish(_) returned some(survey) {
       survey.log == entries_read() and io.printed() == report.write(survey)
+    }
+  }
+
+  claim if result <= 1 and load is some(number) {
+    was_shipped(entries_read(), number) and (result == 0) == load_passes(entries_read(), number)
+  }
+
+  claim if result <= 1 and load is some(number) {
+    any Site.finish(_) returned some(survey) {
+      survey.log == entries_read() and io.printed() == report.certify(survey, number)
     }
   }
 
@@ -105,8 +119,13 @@ fn judge(path: Path?) -> u8 {
     every entry.parse(line) returned _ { not entry.holds_second_entry(line.word_list()) }
   }
 
-  // Any log that has entries and no mistake gets a verdict, unless reading or writing fails.
-  claim result <= 1 or read_site failed _ or entries_read() == [] or io.write_stdout failed _
+  // Any log that has entries and no mistake gets a verdict, unless reading or writing fails, or it
+  // never ships the load that's asked for.
+  claim result <= 1
+    or read_site failed _
+    or entries_read() == []
+    or io.write_stdout failed _
+    or (load is some(number) and not was_shipped(entries_read(), number))
 
   site = read_site(path) catch e {
     return match e {
@@ -116,11 +135,14 @@ fn judge(path: Path?) -> u8 {
   }
 
   survey = site.finish() else return complain(2, "the log has no piles")
-  io.write_stdout(report.write(survey)) catch e {
-    return complain(3, "the report is incomplete: {e}")
-  }
+  number = load else return deliver(report.write(survey), survey.passes())
+  shipped = survey.loads.get(number) else return complain(2, "the log has no load {number}")
+  deliver(report.certify(survey, number), shipped.pile.passes())
+}
 
-  if survey.passes() { 0 } else { 1 }
+fn deliver(text: Str, passes: Bool) -> u8 {
+  io.write_stdout(text) catch e { return complain(3, "the report is incomplete: {e}") }
+  if passes { 0 } else { 1 }
 }
 
 fn main() -> u8 {
@@ -128,5 +150,5 @@ fn main() -> u8 {
     or (judge.calls.size == 1 and last judge returned code and code == result)
 
   options = cli.read<Options>("windrow") catch e { return cli.report(e) }
-  judge(options.log.path())
+  judge(options.log.path(), options.load)
 }

@@ -1,4 +1,4 @@
-// Words the survey for a site manager.
+// Words the survey for a site manager, and one load of it for a buyer.
 import time
 import ./history { Celsius }
 import ./loads { Loads }
@@ -7,6 +7,9 @@ import ./meaning { is_standing, pile_passes }
 import ./pile { Pile }
 import ./portion { Attempt, Break, Run, Shortfall, required_days, required_turnings, threshold }
 import ./site { Batch, Discard, Survey }
+
+// Only a pile that's still on the site has a `now:` line under each reason.
+type Subject = standing_pile | load
 
 spec fn heading(name: Str, passes: Bool) -> [u8] {
   name.bytes + if passes { ": PASS\n".bytes } else { ": FAIL\n".bytes }
@@ -39,7 +42,7 @@ pub fn write(survey: Survey) -> Text {
       :standing(pile) => {
         standing += 1
         if pile.passes() { passing += 1 }
-        section = "\n{describe_pile(name, pile, survey.batches)}"
+        section = "\n{describe_pile(name, pile, survey.batches, :standing_pile)}"
         prove appears_at(section, "\n".bytes + heading(name, pile_passes(survey.log, name)), 0)
         proof stays_listed(piles, section, [], name, pile_passes(survey.log, name))
         piles.add(section)
@@ -58,6 +61,18 @@ pub fn write(survey: Survey) -> Text {
   shipped = titled("Shipped", list_loads(survey.loads))
   discarded = titled("Discarded", list_discards(survey.discards))
   summary + alert + piles + shipped + discarded + titled("Judged as part of the piles above", gone)
+}
+
+pub fn certify(survey: Survey, number: Str) -> Text {
+  require survey.loads.has(number)
+
+  load = survey.loads[number]
+  var preface = "Load {number} left on {load.date} (line {load.line_number})\n"
+  if load.recall is some(recall) {
+    preface.add("Recalled into {recall.into} on {recall.date}\n")
+  }
+
+  preface + "\n{describe_pile(load.name, load.pile, survey.batches, :load)}"
 }
 
 // A section is left out if it has no lines.
@@ -86,25 +101,31 @@ fn verdict(pile: Pile) -> Str {
   if pile.passes() { "PASS" } else { "FAIL" }
 }
 
-fn describe_pile(name: Str, pile: Pile, batches: [Batch]) -> Text {
+fn describe_pile(name: Str, pile: Pile, batches: [Batch], subject: Subject) -> Text {
   claim heading(name, pile.passes()).is_prefix_of(result.bytes)
 
   var text = "{name}: {verdict(pile)}\n"
   for id in pile.batches.keys().sorted() {
-    text.add(describe_material(batches[id], pile.batches[id]))
+    text.add(describe_material(batches[id], pile.batches[id], subject))
   }
 
   text
 }
 
-fn describe_material(batch: Batch, material: Material) -> Text {
+fn describe_material(batch: Batch, material: Material, subject: Subject) -> Text {
   var findings = Set<Text>()  // Portions with different histories can have the same reason.
   for first in material.periods.sorted() {
     findings.add("qualified {date(first)} to {date(first + required_days - 1)}\n")
   }
 
   for portion in material.pending {
-    findings.add(describe_shortfall(portion.shortfall else panic("a survey ends its last day")))
+    findings.add(match subject {
+      :standing_pile =>
+        describe_shortfall(portion.shortfall else panic("a survey ends its last day"))
+
+      // Material that was started on the shipping day hasn't had a day, and so has no attempt.
+      :load => describe_reason(portion.shortfall?.best)
+    })
   }
 
   var text = "  Material started as {batch.name} on {batch.date} (line {batch.line_number})\n"
@@ -115,19 +136,23 @@ fn describe_material(batch: Batch, material: Material) -> Text {
   text
 }
 
-fn describe_shortfall(shortfall: Shortfall) -> Text {
-  reason = if shortfall.best is some(best) {
-    describe_attempt(best)
+fn describe_reason(best: Attempt?) -> Text {
+  reason = if best is some(attempt) {
+    describe_attempt(attempt)
   } else {
     "no day stayed above {degrees(threshold)}"
   }
 
+  "falls short: {reason}\n"
+}
+
+fn describe_shortfall(shortfall: Shortfall) -> Text {
   now = match shortfall.latest {
     :running(run) => describe_current_run(run)
     :broken(cause) => "no run, with {describe_break(cause)}"
   }
 
-  "falls short: {reason}\n      now: {now}\n"
+  "{describe_reason(shortfall.best)}      now: {now}\n"
 }
 
 fn describe_attempt(attempt: Attempt) -> Text {

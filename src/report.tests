@@ -64,7 +64,14 @@ fn Route.shortfall(self, last_day: Int) -> Shortfall {
 }
 
 // A load keeps the routes that its pile had when it left.
-type Shipment { number: Text, name: Text, day: Int, routes: List<Route>, recall: Text? = none }
+type Shipment {
+  number: Text,
+  name: Text,
+  day: Int,
+  line: Int,
+  routes: List<Route>,
+  recall: Text? = none,
+}
 
 fn Shipment.passes(self) -> Bool {
   @routes.all(route => route.first_period(@day - 1) is not none)
@@ -127,7 +134,7 @@ fn Model.take_out(edit self, name: Str) -> List<Route> {
 fn Model.ship(edit self, day: Int, name: Str, number: Str) {
   @note(day, "ship {name} as {number}")
   routes = @take_out(name)
-  @shipments.push(Shipment { number, name, day, routes })
+  @shipments.push(Shipment { number, name, day, line: @log.size, routes })
 }
 
 fn Model.discard(edit self, day: Int, name: Str) {
@@ -225,8 +232,9 @@ fn check(log: [Text]) -> Survey {
   site.finish() else panic("there are lines")
 }
 
-// All that's reported is true of some route, and no route is left unaccounted for.
-fn expect_material(material: Material, routes: [Route], last_day: Int) {
+// All that's reported is true of some route, and no route is left unaccounted for. Material
+// is fresh if it was started after the last day.
+fn expect_material(material: Material, routes: [Route], last_day: Int, is_fresh: Bool = false) {
   for first in material.periods {
     expect routes.any(route => route.first_period(last_day) == first)
   }
@@ -234,7 +242,11 @@ fn expect_material(material: Material, routes: [Route], last_day: Int) {
   failing = routes.filter(route => route.first_period(last_day) is none)
   shortfalls = failing.map(route => route.shortfall(last_day))
   for portion in material.pending {
-    expect portion.shortfall is some(found) and shortfalls.has(found)
+    if is_fresh {
+      expect portion.shortfall is none
+    } else {
+      expect portion.shortfall is some(found) and shortfalls.has(found)
+    }
   }
 
   expect material.passes() == failing.is_empty()
@@ -255,13 +267,18 @@ fn Model.names_in_order(self) -> List<Text> {
 
 // The report's entry for the batch that `line` started. Which of its portions are listed is the
 // checker's choice, and `expect_material` judges that.
-fn Model.batch_entry(self, line: Int, material: Material) -> Text {
+fn Model.batch_entry(self, line: Int, material: Material, has_left: Bool = false) -> Text {
   [started, _, name] = @log[line - 1].words().list() else panic("it's a start line")
   periods = material.periods.sorted().map(first => {
     "qualified {time.Date.from_day_number(first)} to {time.Date.from_day_number(first + 14)}\n"
   })
 
-  reasons = material.pending.filter_map(portion => portion.shortfall).map(describe_shortfall)
+  reasons = material.pending.map(portion => {
+    shortfall = portion.shortfall else return "falls short: no day stayed above 55 °C\n"
+    reason = describe_shortfall(shortfall)
+    if has_left { copy reason.cut_text("      now: ").0 } else { reason }
+  })
+
   findings = Set.of(periods + reasons).keys()
   prefix = if findings.size == 1 { "    " } else { "    part " }
   "  Material started as {name} on {started} (line {line})\n{prefix}{findings.join(prefix)}"
@@ -308,11 +325,30 @@ fn Model.report(self, survey: Survey) -> Text {
   "Passing at the end of {time.Date.from_day_number(@last_day)}: {passing} of {piles}\n{body}"
 }
 
+// The model knows nothing of the entries after the load left, apart from its recall.
+fn expect_certificate(model: Model, load: Shipment, survey: Survey) {
+  date = time.Date.from_day_number(load.day)
+  var expected = "Load {load.number} left on {date} (line {load.line})\n"
+  if load.recall is some(recall) { expected.add("Recalled {recall}\n") }
+  expected.add("\n{load.name}: {if load.passes() { "PASS" } else { "FAIL" }}\n")
+  for line in Set.of(load.routes.map(route => route.line)).keys().sorted() {
+    id = survey.batches.find_where(batch => batch.line_number == line) else panic("it started")
+    material = survey.loads[load.number].pile.batches[id]
+    routes = load.routes.filter(route => route.line == line)
+    is_fresh = model.log[line - 1].starts_with("{date}")
+    expect_material(material, routes, load.day - 1, is_fresh)
+    expected.add(model.batch_entry(line, material, has_left: true))
+  }
+
+  expect certify(survey, load.number) == expected
+}
+
 // Returns the verdicts of the piles that have more than one route.
 fn expect_agreement(model: Model) -> List<Bool> {
   survey = check(model.log)
   expect write(survey) == model.report(survey)
   expect survey.slots.count((_, slot) => slot is :standing(_)) == model.piles.size
+  for load in model.shipments { expect_certificate(model, load, survey) }
 
   var all_pass = true, verdicts = List<Bool>()
   for name, routes in model.piles {
