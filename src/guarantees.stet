@@ -1,68 +1,92 @@
 // Harm that no valid log can lead to. A Site agrees with its log, so these hold of the site too.
 // They would also catch a slip that was made in both the code and meaning.stet.
-import ./entry { Entry }
-import ./history { Record }
+import ./entry { Entry, Event }
+import ./history { Record, has_qualified }
 import ./meaning {
-  batch_count, can_follow, is_standing, is_valid, judgment_day, records, routes, site_passes,
+  batch_count, can_follow, discarded_routes, is_away, is_standing, is_valid, judgment_day,
+  load_passes, load_routes, records, routes, shipping_day, site_passes, was_recalled, was_shipped,
 }
 
-// Whether a standing pile holds some of the batch.
-pub spec fn is_on_site(log: [Entry], batch: Int) -> Bool {
-  any name: Text { is_standing(log, name) and routes(log, name, batch).size > 0 }
+pub type Place = pile(Text) | load(Text) | discards
+
+// The portions of the batch that are in a standing pile, an unrecalled load or the discards.
+pub spec fn held(log: [Entry], place: Place, batch: Int) -> [[Record]] {
+  match place {
+    :pile(name) => if is_standing(log, name) { routes(log, name, batch) } else { [] }
+    :load(number) => if is_away(log, number) { load_routes(log, number, batch) } else { [] }
+    :discards => discarded_routes(log, batch)
+  }
 }
 
-// Whether the pile holds a portion of the batch whose history begins with this one.
-pub spec fn carries_on(log: [Entry], name: Str, batch: Int, history: [Record]) -> Bool {
-  is_standing(log, name) and any longer in routes(log, name, batch) { history.is_prefix_of(longer) }
+pub spec fn is_accounted_for(log: [Entry], batch: Int) -> Bool {
+  any place: Place { held(log, place, batch).size > 0 }
 }
 
-// Every portion is still in a standing pile after the next entry, with all of its history so far.
-pub proof fn no_portion_is_lost(log: [Entry], entry: Entry, name: Text, batch: Int) {
-  require can_follow(log, entry)
-  claim every history in routes(log, name, batch) {
-    any holder: Text { carries_on(log + [entry], holder, batch, history) }
+pub spec fn is_all_discarded(log: [Entry], batch: Int) -> Bool {
+  every place: Place { (held(log, place, batch).size > 0) == (place is :discards) }
+}
+
+// Whether the place holds a portion of the batch whose history begins with this one.
+pub spec fn carries_on(log: [Entry], place: Place, batch: Int, history: [Record]) -> Bool {
+  any longer in held(log, place, batch) { history.is_prefix_of(longer) }
+}
+
+// A place that the event takes this place's material to. A pile's material goes to a pile, unless
+// that very pile is shipped or discarded.
+pub spec fn destination(place: Place, event: Event) -> Place {
+  match event {
+    :split(pile, pieces) if place == :pile(pile) => :pile(pieces[0])
+    :merge(piles, merged) if place is :pile(name) and piles.has(name) => :pile(merged)
+    :ship(pile, load) if place == :pile(pile) => :load(load)
+    :discard(pile) if place == :pile(pile) => :discards
+    :recall(load, pile) if place == :load(load) => :pile(pile)
+    else => place
+  }
+}
+
+// Every portion is still somewhere after the next entry, with all of its history so far.
+pub proof fn no_portion_is_lost(log: [Entry], entry: Entry, place: Place, batch: Int) {
+  require is_valid(log), can_follow(log, entry)
+  claim every history in held(log, place, batch) {
+    carries_on(log + [entry], destination(place, entry.event), batch, history)
   }
 
-  only_standing_piles_hold_material(log, name, batch)
-  holder = match entry.event {
-    :split(pile, pieces) if pile == name => pieces[0]
-    :merge(piles, merged) if piles.has(name) => merged
-    else => name
-  }
-
+  holder = destination(place, entry.event)
   next = log + [entry]
   prove next[..next.size - 1] == log
-  prove every i, history in routes(log, name, batch) {
+  if entry.event is :ship(_, load) { only_shipped_loads_are_recalled(log, load) }
+  prove every i, history in held(log, place, batch) {
     carries_on(next, holder, batch, history)
   } by {
     match entry.event {
-      :observe(pile, observations) if pile == name => {
-        prove routes(next, name, batch)[i]
+      :observe(pile, observations) if place == :pile(pile) => {
+        prove held(next, holder, batch)[i]
           == history + records(observations, entry.date.day_number())
       }
-      :merge(piles, merged) if piles.has(name) => {
+      :merge(piles, merged) if place is :pile(name) and piles.has(name) => {
         prove routes(next, merged, batch) == piles.flat_map(pile => routes(log, pile, batch))
-        prove routes(next, merged, batch).has(history)
+        prove held(next, holder, batch).has(history)
       }
-      else => {
-        prove routes(next, holder, batch) == routes(log, name, batch)
-      }
+      :discard(_) if holder is :discards => { prove held(next, holder, batch).has(history) }
+      else => { prove held(next, holder, batch) == held(log, place, batch) }
     }
   }
 }
 
-pub proof fn no_batch_leaves_the_site(log: [Entry], batch: Int) {
+pub proof fn no_batch_is_lost(log: [Entry], batch: Int) {
   require is_valid(log), 0 <= batch < batch_count(log)
-  claim is_on_site(log, batch)
+  claim is_accounted_for(log, batch)
 
   before = log[..log.size - 1]
   if batch < batch_count(before) {
-    no_batch_leaves_the_site(before, batch)
-    prove every name: Text {
-      if routes(before, name, batch).size > 0 { is_on_site(log, batch) }
+    no_batch_is_lost(before, batch)
+    prove every place: Place {
+      if held(before, place, batch).size > 0 { is_accounted_for(log, batch) }
     } by {
-      no_portion_is_lost(before, log[log.size - 1], name, batch)
+      no_portion_is_lost(before, log[log.size - 1], place, batch)
     }
+  } else if log[log.size - 1].event is :start(name) {
+    prove held(log, :pile(name), batch).size > 0
   }
 }
 
@@ -75,26 +99,105 @@ pub proof fn no_pile_is_empty(log: [Entry], name: Text) {
   match log[log.size - 1].event {
     :split(pile, _) => no_pile_is_empty(before, pile)
     :merge(piles, _) => no_pile_is_empty(before, piles[0])
+    :recall(load, _) => no_load_is_empty(before, load)
     else => {}
   }
 
   if is_standing(before, name) { no_pile_is_empty(before, name) }
 }
 
-pub proof fn fresh_material_never_passes(log: [Entry]) {
-  require is_valid(log), batch_count(log) <= Size.largest()
-  claim every at, entry in log {
-    if site_passes(log) and entry.event is :start(_) {
-      entry.date.day_number() + 15 <= judgment_day(log)
-    }
-  } by {
-    no_batch_leaves_the_site(log, batch_count(log[..at]))
-    no_record_precedes_its_batch(log, at)
+pub proof fn no_load_is_empty(log: [Entry], number: Text) {
+  require is_valid(log), was_shipped(log, number)
+  claim any batch in 0..batch_count(log) { load_routes(log, number, batch).size > 0 }
+
+  before = log[..log.size - 1]
+  match log[log.size - 1].event {
+    :ship(pile, load) if load == number => no_pile_is_empty(before, pile)
+    else => no_load_is_empty(before, number)
   }
 }
 
-proof fn only_standing_piles_hold_material(log: [Entry], name: Text, batch: Int) {
-  claim is_standing(log, name) or routes(log, name, batch) == []
+// A load's verdict follows from the entries before it left, so no later entry changes it.
+pub proof fn load_is_judged_as_it_left(log: [Entry], at: Int, pile: Text, number: Text) {
+  require is_valid(log), 0 <= at < log.size, log[at].event == :ship(pile, number)
+  claim shipping_day(log, number) == log[at].date.day_number()
+  claim every batch: Size {
+    load_routes(log, number, batch) == routes(log[..at], pile, batch)
+  }
+
+  claim load_passes(log, number) == every batch: Size {
+    every history in routes(log[..at], pile, batch) {
+      has_qualified(history, log[at].date.day_number())
+    }
+  }
+
+  if at < log.size - 1 {
+    load_is_judged_as_it_left(log[..log.size - 1], at, pile, number)
+  }
+}
+
+// No buyer is told that a load passed if any of it was under fifteen days old when it left.
+pub proof fn fresh_material_fails_its_load(log: [Entry], at: Int, number: Text) {
+  require is_valid(log), batch_count(log) <= Size.largest()
+  require 0 <= at < log.size, log[at].event is :start(_)
+  claim if load_passes(log, number) and load_routes(log, number, batch_count(log[..at])).size > 0 {
+    log[at].date.day_number() + 15 <= shipping_day(log, number)
+  }
+
+  started_batch_is_counted(log, at)
+  no_record_precedes_its_batch(log, at)
+}
+
+pub proof fn fresh_material_never_passes(log: [Entry]) {
+  require is_valid(log), batch_count(log) <= Size.largest()
+  claim every at, entry in log {
+    if site_passes(log)
+        and entry.event is :start(_)
+        and entry.date.day_number() + 15 > judgment_day(log) {
+      is_all_discarded(log, batch_count(log[..at]))
+    }
+  } by {
+    fresh_batch_was_discarded(log, at)
+  }
+}
+
+proof fn fresh_batch_was_discarded(log: [Entry], at: Int) {
+  require is_valid(log), batch_count(log) <= Size.largest()
+  require 0 <= at < log.size, log[at].event is :start(_)
+  require site_passes(log), log[at].date.day_number() + 15 > judgment_day(log)
+  claim is_all_discarded(log, batch_count(log[..at]))
+
+  batch = batch_count(log[..at])
+  started_batch_is_counted(log, at)
+  prove every name: Text { held(log, :pile(name), batch).size == 0 } by {
+    no_record_precedes_its_batch(log, at)
+  }
+
+  prove every number: Text { held(log, :load(number), batch).size == 0 } by {
+    fresh_material_fails_its_load(log, at, number)
+    loads_leave_before_judgment(log, number)
+  }
+
+  no_batch_is_lost(log, batch)
+}
+
+pub proof fn only_shipped_loads_are_recalled(log: [Entry], number: Text) {
+  require is_valid(log)
+  claim was_shipped(log, number) or not was_recalled(log, number)
+
+  if log.size > 0 { only_shipped_loads_are_recalled(log[..log.size - 1], number) }
+}
+
+proof fn started_batch_is_counted(log: [Entry], at: Int) {
+  require 0 <= at < log.size, log[at].event is :start(_)
+  claim 0 <= batch_count(log[..at]) < batch_count(log)
+}
+
+proof fn loads_leave_before_judgment(log: [Entry], number: Text) {
+  require is_valid(log)
+  claim if was_shipped(log, number) { shipping_day(log, number) < judgment_day(log) }
+
+  if log.size > 0 { loads_leave_before_judgment(log[..log.size - 1], number) }
 }
 
 proof fn no_record_precedes_its_batch(log: [Entry], at: Int) {
@@ -102,6 +205,12 @@ proof fn no_record_precedes_its_batch(log: [Entry], at: Int) {
   claim log[at].date.day_number() < judgment_day(log)
   claim every name: Text {
     every history in routes(log, name, batch_count(log[..at])) {
+      every record in history { record.day >= log[at].date.day_number() }
+    }
+  }
+
+  claim every number: Text {
+    every history in load_routes(log, number, batch_count(log[..at])) {
       every record in history { record.day >= log[at].date.day_number() }
     }
   }
@@ -115,5 +224,9 @@ proof fn no_record_precedes_its_batch(log: [Entry], at: Int) {
 
 proof fn unstarted_batch_is_nowhere(log: [Entry], batch: Int) {
   require batch >= batch_count(log)
-  claim every name: Text { routes(log, name, batch) == [] }
+  claim every name: Text {
+    routes(log, name, batch) == [] and load_routes(log, name, batch) == []
+  }
+
+  if log.size > 0 { unstarted_batch_is_nowhere(log[..log.size - 1], batch) }
 }

@@ -19,6 +19,10 @@ pub data Recall { into: Text, date: time.Date }
 
 pub type Loads = Map<Text, Load>  // These are in the order that they left.
 
+pub spec fn none_left_after(loads: Loads, day: Int) -> Bool {
+  every _, load in loads { load.pile.today <= day }
+}
+
 pub fn ship(
   edit loads: Loads,
   edit slots: Slots,
@@ -41,6 +45,7 @@ pub fn ship(
 // The pile that comes back is a copy, so nothing that happens to it can change the load's verdict.
 pub fn recall(edit loads: Loads, edit slots: Slots, number: Str, into: Str, date: time.Date) {
   proved require none_is_after(slots, date.day_number())
+  proved require none_left_after(loads, date.day_number())
   claim none_is_after(slots, date.day_number())
 
   edit load = loads.get(number) else fail Mistake { message: "load {number} hasn't been shipped" }
@@ -54,6 +59,9 @@ pub fn recall(edit loads: Loads, edit slots: Slots, number: Str, into: Str, date
 
 // The numbers of the loads that left without passing, and haven't been recalled.
 pub fn failures(loads: Loads) -> List<Text> {
+  claim result.is_empty()
+    == every _, load in loads { load.recall is not none or load.pile.passes() }
+
   loads.filter_map((number, load) => {
     if load.recall is none and not load.pile.passes() { copy number } else { none }
   })

@@ -99,6 +99,16 @@ pub spec fn load_routes(log: [Entry], number: Str, batch: Int) -> [[Record]] {
   }
 }
 
+// The routes of all the piles that were discarded, as they were when each left.
+pub spec fn discarded_routes(log: [Entry], batch: Int) -> [[Record]] {
+  last = log.last() else return []
+  before = log[..log.size - 1]
+  match last.event {
+    :discard(pile) => discarded_routes(before, batch) + routes(before, pile, batch)
+    else => discarded_routes(before, batch)
+  }
+}
+
 pub spec fn shipping_day(log: [Entry], number: Str) -> Int {
   last = log.last() else return 0
   match last.event {

@@ -3,9 +3,10 @@ import time
 import ./entry { Entry, Mistake }
 import ./guarantees
 import ./history { qualifies }
-import ./loads { Loads }
+import ./loads { Loads, none_left_after }
 import ./meaning {
-  batch_count, can_follow, is_standing, is_valid, judgment_day, pile_passes, routes, site_passes,
+  batch_count, can_follow, discarded_routes, is_standing, is_valid, judgment_day, load_passes,
+  load_routes, pile_passes, routes, shipping_day, site_passes, was_recalled, was_shipped,
 }
 import ./pile { BatchId }
 import ./yard { Fate, Slots, histories, none_is_after, stands }
@@ -26,8 +27,10 @@ pub type Site {
 }
   claim @last_date == @log.last()?.date
   claim is_valid(@log) and @batches.size == batch_count(@log)
-  claim agrees(@slots, @log)
-  claim if @last_date is some(date) { none_is_after(@slots, date.day_number()) }
+  claim agrees(@slots, @log) and loads_agree(@loads, @log) and has_discards(@discards, @log)
+  claim if @last_date is some(date) {
+    none_is_after(@slots, date.day_number()) and none_left_after(@loads, date.day_number())
+  }
 
 // The site at the end of the log's last day.
 pub type Survey {
@@ -40,11 +43,14 @@ pub type Survey {
 }
   claim @log.last()?.date == @date
   claim is_valid(@log) and @batches.size == batch_count(@log)
-  claim agrees(@slots, @log)
+  claim agrees(@slots, @log) and loads_agree(@loads, @log) and has_discards(@discards, @log)
 
-  // Every batch that was ever started is in a standing pile, and so gets judged.
+  // Every batch that was ever started is in a standing pile or an unrecalled load, and so gets
+  // judged, unless it was discarded.
   claim every batch in 0..@batches.size {
-    any _, slot in @slots { slot is :standing(pile) and pile.batches.has(batch) }
+    (any _, slot in @slots { slot is :standing(pile) and pile.batches.has(batch) })
+      or (any _, load in @loads { load.recall is none and load.pile.batches.has(batch) })
+      or discarded_routes(@log, batch).size > 0
   }
 
   // Each pile's own verdict is the one that the log gives it.
@@ -65,10 +71,39 @@ pub type Survey {
     }
   }
 
+  // The same goes for each load, and its periods were over before the day it left.
+  claim every number, load in @loads { load.pile.passes() == load_passes(@log, number) }
+  claim every number, load in @loads {
+    every batch, material in load.pile.batches {
+      every first in material.periods {
+        first + 15 <= shipping_day(@log, number)
+          and any history in load_routes(@log, number, batch) { qualifies(history, first) }
+      }
+    }
+  }
+
 // Whether these are the piles that the log leaves, each with just the histories that it gives them.
 spec fn agrees(slots: Slots, log: [Entry]) -> Bool {
   (every name: Text { stands(slots, name) == is_standing(log, name) }) and every name: Text {
     every batch: BatchId { histories(slots, name, batch) == routes(log, name, batch) }
+  }
+}
+
+// Whether these are the loads that the log ships, each still just as it was when it left.
+spec fn loads_agree(shipped: Loads, log: [Entry]) -> Bool {
+  (every number: Text { shipped.has(number) == was_shipped(log, number) })
+    and every number, load in shipped {
+      load.pile.today == shipping_day(log, number)
+        and (load.recall is not none) == was_recalled(log, number)
+        and every batch: BatchId {
+          load.pile.histories(batch) == load_routes(log, number, batch)
+        }
+    }
+}
+
+spec fn has_discards(discards: [Discard], log: [Entry]) -> Bool {
+  every entry in log {
+    entry.event is not :discard(name) or discards.has(Discard { name, date: entry.date })
   }
 }
 
@@ -96,7 +131,10 @@ pub fn Site.apply(edit self, entry: Entry, line_number: Int) {
     :observe(name, observations) => yard.observe(edit @slots, name, observations, today)
     :split(name, pieces) => yard.split(edit @slots, name, pieces, date)
     :merge(names, into) => yard.merge(edit @slots, names, into, date)
-    :ship(name, number) => loads.ship(edit @loads, edit @slots, name, number, date, line_number)
+    :ship(name, number) => {
+      proof guarantees.only_shipped_loads_are_recalled(@log, number)
+      loads.ship(edit @loads, edit @slots, name, number, date, line_number)
+    }
     :discard(name) => {
       _ = yard.take_out(edit @slots, name, Fate { date, change: :discarded })
       @discards.push(Discard { name, date })
@@ -112,8 +150,8 @@ pub fn Site.apply(edit self, entry: Entry, line_number: Int) {
 pub fn Site.finish(take self) -> Survey? {
   claim if result is some(survey) { survey.log == old @log } else { old @log == [] }
 
-  prove every batch in 0..@batches.size { guarantees.is_on_site(@log, batch) } by {
-    guarantees.no_batch_leaves_the_site(@log, batch)
+  prove every batch in 0..@batches.size { guarantees.is_accounted_for(@log, batch) } by {
+    guarantees.no_batch_is_lost(@log, batch)
   }
 
   date = try @last_date
@@ -125,10 +163,13 @@ pub fn Site.finish(take self) -> Survey? {
 pub fn Survey.passes(self) -> Bool {
   claim result == site_passes(@log)
 
-  // No site passes while anything that was started on it is less than fifteen days old.
+  // No site passes while anything that was started on it is less than fifteen days old, unless all
+  // of that was discarded.
   claim if result {
-    every entry in @log {
-      if entry.event is :start(_) { entry.date.day_number() + 14 <= @date.day_number() }
+    every at, entry in @log {
+      if entry.event is :start(_) and entry.date.day_number() + 14 > @date.day_number() {
+        guarantees.is_all_discarded(@log, batch_count(@log[..at]))
+      }
     }
   } by {
     guarantees.fresh_material_never_passes(@log)

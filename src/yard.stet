@@ -169,6 +169,23 @@ pub fn merge(edit slots: Slots, names: Names, into: Str, date: time.Date) {
 pub fn take_out(edit slots: Slots, name: Str, fate: Fate) -> Pile {
   proved require none_is_after(slots, fate.date.day_number())
   claim none_is_after(slots, fate.date.day_number())
+  claim succeeds == stands(old slots, name)
+  claim if fails { identical(slots, old slots) }
+  claim if succeeds {
+    result.today == fate.date.day_number()
+      and every batch: BatchId { result.histories(batch) == histories(old slots, name, batch) }
+  }
+
+  claim every other: Text {
+    stands(slots, other) == (other != name and stands(old slots, other))
+  }
+
+  claim every other: Text {
+    every batch: BatchId {
+      histories(slots, other, batch)
+        == if other == name { [] } else { histories(old slots, other, batch) }
+    }
+  }
 
   pile = copy pile_on(edit slots, name, fate.date.day_number())
   slots[name] = :gone(fate)
