@@ -1,9 +1,10 @@
 // Words the survey for a site manager, and one load of it for a buyer.
 import time
+import ./entry { Entry }
 import ./history { Celsius }
-import ./loads { Loads }
+import ./loads { Load, Loads }
 import ./material { Material }
-import ./meaning { is_standing, pile_passes }
+import ./meaning { is_standing, load_passes, pile_passes, was_shipped }
 import ./pile { Pile }
 import ./portion { Attempt, Break, Run, Shortfall, required_days, required_turnings, threshold }
 import ./site { Batch, Discard, Survey }
@@ -20,6 +21,39 @@ spec fn lists(report: [u8], name: Str, passes: Bool) -> Bool {
   any at in 0..report.size { appears_at(report, "\n".bytes + heading(name, passes), at) }
 }
 
+spec fn shows(text: [u8], part: [u8]) -> Bool {
+  any at in 0..=text.size { appears_at(text, part, at) }
+}
+
+// How a load's line of the report begins.
+spec fn load_line(number: Str, passes: Bool) -> [u8] {
+  "  ".bytes + number.bytes + if passes { ": PASS, ".bytes } else { ": FAIL, ".bytes }
+}
+
+// Whether every load is listed with the verdict that the log gives it, and every discard too.
+spec fn lists_departures(report: [u8], log: [Entry]) -> Bool {
+  (every number: Text {
+    if was_shipped(log, number) { shows(report, load_line(number, load_passes(log, number))) }
+  })
+    and every entry in log {
+      if entry.event is :discard(name) { shows(report, "  {name} on {entry.date}\n") }
+    }
+}
+
+proof fn departures_stay_listed(before: [u8], text: [u8], after: [u8], log: [Entry]) {
+  claim if lists_departures(text, log) { lists_departures(before + text + after, log) }
+
+  prove every part: List<u8> {
+    if shows(text, part) { shows(before + text + after, part) }
+  } by {
+    stays_shown(before, text, after, part)
+  }
+}
+
+proof fn stays_shown(before: [u8], text: [u8], after: [u8], part: [u8]) {
+  claim if shows(text, part) { shows(before + text + after, part) }
+}
+
 proof fn stays_listed(before: [u8], text: [u8], after: [u8], name: Str, passes: Bool) {
   claim if lists(text, name, passes) { lists(before + text + after, name, passes) }
 }
@@ -29,6 +63,8 @@ pub fn write(survey: Survey) -> Text {
   claim every name: Text {
     if is_standing(survey.log, name) { lists(result, name, pile_passes(survey.log, name)) }
   }
+
+  claim lists_departures(result, survey.log)
 
   var piles = "", gone = "", standing = 0, passing = 0
   for name, slot in survey.slots {
@@ -58,13 +94,20 @@ pub fn write(survey: Survey) -> Text {
     "Passing at the end of {survey.date}: {passing} of {standing.with_noun("pile", "piles")}\n"
   failures = loads.failures(survey.loads)
   alert = if failures.is_empty() { "" } else { "Shipped without passing: {failures.join(", ")}\n" }
-  shipped = titled("Shipped", list_loads(survey.loads))
-  discarded = titled("Discarded", list_discards(survey.discards))
-  summary + alert + piles + shipped + discarded + titled("Judged as part of the piles above", gone)
+  departures = describe_departures(survey)
+  footer = titled("Judged as part of the piles above", gone)
+  proof departures_stay_listed(
+    summary.bytes + alert.bytes + piles.bytes,
+    departures,
+    footer,
+    survey.log,
+  )
+  summary + alert + piles + departures + footer
 }
 
 pub fn certify(survey: Survey, number: Str) -> Text {
   require survey.loads.has(number)
+  claim lists(result, survey.loads[number].name, load_passes(survey.log, number))
 
   load = survey.loads[number]
   var preface = "Load {number} left on {load.date} (line {load.line_number})\n"
@@ -72,28 +115,79 @@ pub fn certify(survey: Survey, number: Str) -> Text {
     preface.add("Recalled into {recall.into} on {recall.date}\n")
   }
 
-  preface + "\n{describe_pile(load.name, load.pile, survey.batches, :load)}"
+  section = "\n{describe_pile(load.name, load.pile, survey.batches, :load)}"
+  prove appears_at(section, "\n".bytes + heading(load.name, load.pile.passes()), 0)
+  proof stays_listed(preface, section, [], load.name, load.pile.passes())
+  preface + section
 }
 
 // A section is left out if it has no lines.
 fn titled(title: Str, lines: Str) -> Text {
+  claim every part: List<u8> {
+    if shows(lines, part) { shows(result, part) }
+  } by {
+    stays_shown("\n{title}:\n", lines, [], part)
+  }
+
   if lines.is_empty() { "" } else { "\n{title}:\n{lines}" }
 }
 
+fn describe_departures(survey: Survey) -> Text {
+  claim lists_departures(result, survey.log)
+
+  shipped = titled("Shipped", list_loads(survey.loads))
+  discarded = titled("Discarded", list_discards(survey.discards))
+  prove every part: List<u8> {
+    if shows(shipped, part) or shows(discarded, part) {
+      shows(shipped.bytes + discarded.bytes, part)
+    }
+  } by {
+    stays_shown([], shipped, discarded, part)
+    stays_shown(shipped, discarded, [], part)
+  }
+
+  shipped + discarded
+}
+
 fn list_loads(shipped: Loads) -> Text {
+  claim every number, load in shipped { shows(result, load_line(number, load.pile.passes())) }
+
   var lines = ""
   for number, load in shipped {
-    lines.add("  {number}: {verdict(load.pile)}, {load.name} on {load.date}")
-    if load.recall is some(recall) { lines.add(", recalled into {recall.into} on {recall.date}") }
-    lines.add("\n")
+    invariant every done, earlier in shipped {
+      if not _rest.has(done) { shows(lines, load_line(done, earlier.pile.passes())) }
+    }
+
+    line = describe_load(number, load)
+    prove appears_at(line, load_line(number, load.pile.passes()), 0)
+    proof stays_shown(lines, line, [], load_line(number, load.pile.passes()))
+    lines.add(line)
   }
 
   lines
 }
 
+fn describe_load(number: Str, load: Load) -> Text {
+  claim load_line(number, load.pile.passes()).is_prefix_of(result.bytes)
+
+  var line = "  {number}: {verdict(load.pile)}, {load.name} on {load.date}"
+  if load.recall is some(recall) { line.add(", recalled into {recall.into} on {recall.date}") }
+  line + "\n"
+}
+
 fn list_discards(discards: [Discard]) -> Text {
+  claim every discard in discards { shows(result, "  {discard.name} on {discard.date}\n") }
+
   var lines = ""
-  for discard in discards { lines.add("  {discard.name} on {discard.date}\n") }
+  for at, discard in discards {
+    invariant every done in discards[..at] { shows(lines, "  {done.name} on {done.date}\n") }
+
+    line = "  {discard.name} on {discard.date}\n"
+    prove appears_at(line, line, 0)
+    proof stays_shown(lines, line, [], line)
+    lines.add(line)
+  }
+
   lines
 }
 
