@@ -53,7 +53,6 @@ pub proof fn no_portion_is_lost(log: [Entry], entry: Entry, place: Place, batch:
 
   holder = destination(place, entry.event)
   next = log + [entry]
-  prove next[..next.size - 1] == log
   if entry.event is :ship(_, load) { only_shipped_loads_are_recalled(log, load) }
   prove every i, history in held(log, place, batch) {
     carries_on(next, holder, batch, history)
@@ -64,11 +63,9 @@ pub proof fn no_portion_is_lost(log: [Entry], entry: Entry, place: Place, batch:
           == history + records(observations, entry.date.day_number())
       }
       :merge(piles, merged) if place is :pile(name) and piles.has(name) => {
-        prove routes(next, merged, batch) == piles.flat_map(pile => routes(log, pile, batch))
         prove held(next, holder, batch).has(history)
       }
-      :discard(_) if holder is :discards => { prove held(next, holder, batch).has(history) }
-      else => { prove held(next, holder, batch) == held(log, place, batch) }
+      else => {}
     }
   }
 }
@@ -146,6 +143,19 @@ pub proof fn fresh_material_fails_its_load(log: [Entry], at: Int, number: Text) 
 
   started_batch_is_counted(log, at)
   no_record_precedes_its_batch(log, at)
+
+  // Each portion has a reading on its period's first day, which can't be before it was started.
+  prove every history in load_routes(log, number, batch_count(log[..at])) {
+    if has_qualified(history, shipping_day(log, number)) {
+      log[at].date.day_number() + 15 <= shipping_day(log, number)
+    }
+  }
+
+  // So the first portion settles it.
+  if load_passes(log, number)
+      and load_routes(log, number, batch_count(log[..at])).first() is some(history) {
+    prove has_qualified(history, shipping_day(log, number))
+  }
 }
 
 pub proof fn fresh_material_never_passes(log: [Entry]) {

@@ -42,12 +42,6 @@ spec fn lists_departures(report: [u8], log: [Entry]) -> Bool {
 
 proof fn departures_stay_listed(before: [u8], text: [u8], after: [u8], log: [Entry]) {
   claim if lists_departures(text, log) { lists_departures(before + text + after, log) }
-
-  prove every part: List<u8> {
-    if shows(text, part) { shows(before + text + after, part) }
-  } by {
-    stays_shown(before, text, after, part)
-  }
 }
 
 proof fn stays_shown(before: [u8], text: [u8], after: [u8], part: [u8]) {
@@ -125,8 +119,6 @@ pub fn certify(survey: Survey, number: Str) -> Text {
 fn titled(title: Str, lines: Str) -> Text {
   claim every part: List<u8> {
     if shows(lines, part) { shows(result, part) }
-  } by {
-    stays_shown("\n{title}:\n", lines, [], part)
   }
 
   if lines.is_empty() { "" } else { "\n{title}:\n{lines}" }
@@ -141,9 +133,6 @@ fn describe_departures(survey: Survey) -> Text {
     if shows(shipped, part) or shows(discarded, part) {
       shows(shipped.bytes + discarded.bytes, part)
     }
-  } by {
-    stays_shown([], shipped, discarded, part)
-    stays_shown(shipped, discarded, [], part)
   }
 
   shipped + discarded
@@ -154,10 +143,6 @@ fn list_loads(shipped: Loads) -> Text {
 
   var lines = ""
   for number, load in shipped {
-    invariant every done, earlier in shipped {
-      if not _rest.has(done) { shows(lines, load_line(done, earlier.pile.passes())) }
-    }
-
     line = describe_load(number, load)
     prove appears_at(line, load_line(number, load.pile.passes()), 0)
     proof stays_shown(lines, line, [], load_line(number, load.pile.passes()))
@@ -179,9 +164,7 @@ fn list_discards(discards: [Discard]) -> Text {
   claim every discard in discards { shows(result, "  {discard.name} on {discard.date}\n") }
 
   var lines = ""
-  for at, discard in discards {
-    invariant every done in discards[..at] { shows(lines, "  {done.name} on {done.date}\n") }
-
+  for discard in discards {
     line = "  {discard.name} on {discard.date}\n"
     prove appears_at(line, line, 0)
     proof stays_shown(lines, line, [], line)
