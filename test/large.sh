@@ -70,3 +70,33 @@ awk "$calendar"' BEGIN {
   }
 }' > seeded.log
 expect_report seeded.log 0 'Passing at the end of 2103-12-31: 20 of 20 piles'
+
+# A million lines: 20 piles are started each day. When their fifteen days are over, one is discarded
+# and the rest are shipped, but one of those leaves a day too soon and is recalled.
+awk "$calendar"' BEGIN {
+  for (day = 0; day < 2555; day++) {
+    today = date(day)
+    for (age = 0; age <= 15; age++) {
+      if (age > day || day - age >= 2540) continue
+      for (n = 0; n < 20; n++) {
+        pile = (day - age) "-" n
+        if (age == 0) print today, "start", pile
+        if (age < 15) print today, "temp", pile, 60
+        if (age < 5) print today, "turn", pile
+        if (age == 14 && n == 0) print today, "ship", pile, "as early" pile
+        if (age == 15 && n == 0) print today, "recall early" pile, "into", pile
+        if (age == 15) print today, n == 1 ? "discard " pile : "ship " pile " as T" pile
+      }
+    }
+  }
+}' > sold.log
+expect_report sold.log 0 'Passing at the end of 2103-12-31: 0 of 0 piles'
+[ "$(grep -c ': PASS, ' report)" = $((2540 * 19)) ]
+[ "$(grep -c ': FAIL, .*, recalled into' report)" = 2540 ]
+
+"$PROGRAM" --load T2539-0 sold.log > certificate
+grep -q 'qualified 2103-12-16 to 2103-12-30' certificate
+code=0
+"$PROGRAM" --load early2539-0 sold.log > certificate || code=$?
+[ "$code" = 1 ]
+grep -q 'only 14 of 15 days' certificate
