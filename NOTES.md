@@ -64,5 +64,6 @@
   a load number.
 - A comment begins at a word that begins with `#`. The log is UTF-8, with LF or CR LF line ends.
   Any other line break, such as CR, a form feed or U+2028, is a mistake, even in a comment.
+- If `--load` is given more than once, only the last one counts.
 - A log that starts no pile is a mistake, and not a pass. One whose piles have all been discarded
   gets exit code 0.

@@ -3,6 +3,7 @@
 Checks a compost site's log. A pile passes if every portion of it stayed above 55 °C for fifteen
 consecutive days, with at least five turnings inside those days. Each portion is followed through
 splits and merges, and the report gives its qualifying dates or the reason that it falls short.
+It also lists what has left the site, and prints a certificate for any load that was shipped.
 
 ## Build and run
 
@@ -22,13 +23,43 @@ Give `-` as the file to read standard input. Part of [the example's report](exam
         falls short: only 4 of 15 days in its longest run, 2026-05-17 to 2026-05-20
           now: 4 days above 55 °C since 2026-05-17, with 1 turning
 
-The exit code is 0 if every pile passes, 1 if any falls short, 2 if the log or the command line
-can't be used, and 3 if the report couldn't be written. A mistake in the log is reported with its
-line number, and then there's no verdict.
+The exit code is 0 if every standing pile and every unrecalled load passes, 1 if any falls short, 2
+if the log or the command line can't be used, and 3 if the report couldn't be written. A mistake in
+the log is reported with its line number, and then there's no verdict.
 
 When pieces of one batch rejoin, a reason may be true of just one piece that falls short. So "only
 14 of 15 days" can hide a piece that had far fewer, or one that has since qualified. The verdict
 still covers every piece.
+
+## Loads and discards
+
+**A load is judged at the end of the day before it left,** and no later entry changes that. So a
+pile that's shipped on its fifteenth day fails, and so does any material that was started on the
+shipping day. Shipping a failing pile isn't a mistake in the log. But until that load is recalled,
+the report's second line names it, as in `Shipped without passing: T2, T5`.
+
+The report's first line counts only standing piles. After the piles, it lists what has left, in the
+order of leaving. Discards get no verdict.
+
+    Shipped:
+      T1: FAIL, A on 2026-06-01, recalled into C on 2026-06-03
+      T3: PASS, D on 2026-06-04
+
+    Discarded:
+      B on 2026-06-02
+
+`windrow --load T1 LOG` prints that load alone, as a certificate for its buyer:
+
+    Load T1 left on 2026-06-01 (line 40)
+    Recalled into C on 2026-06-03
+
+    A: FAIL
+      Material started as A on 2026-05-20 (line 9)
+        falls short: only 12 of 15 days in its longest run, 2026-05-20 to 2026-05-31
+
+The second line appears only after a recall. The exit code is 0 if that load passed and 1 if not,
+whatever the other piles do and even if it was recalled. An unknown load, or a mistake anywhere in
+the log, gives exit code 2 and no certificate.
 
 ## The log
 
@@ -37,6 +68,9 @@ still covers every piece.
     2026-05-02 turn A             # one turning
     2026-05-03 split A into B C   # into two or more pieces
     2026-05-04 merge B C into D   # two or more piles
+    2026-06-01 ship D as T1       # a whole pile leaves, as the load with this number
+    2026-06-02 recall T1 into E   # the load comes back, as a standing pile
+    2026-06-03 discard E          # a whole pile is thrown away
 
 - Write events in the order that they happened. Dates can't go back, and **events on the same day
   happen in the order of their lines.** So a reading or a turning before a merge is that pile's
@@ -49,13 +83,18 @@ still covers every piece.
   earlier one gets a warning on standard error, which changes neither the report nor the exit code.
 - A name is one word. A split or a merge ends the piles that go into it, but may reuse their names.
   To add fresh material to A, log `start F` and then `merge A F into A`.
-- Piles are judged at the end of the log's last day. A portion that has qualified stays qualified.
+- `ship` and `discard` end a standing pile and free its name. To send part of a pile, split it first.
+- A load number follows the rules for pile names and may match one, but can be shipped only once.
+- A load can be recalled once, under a free name. It keeps its whole history, in which the shipping
+  day counts like any other. A day without a reading breaks its run as usual.
+- Standing piles are judged at the end of the log's last day. A portion that has qualified stays
+  qualified.
 - The program never looks at the clock. A day counts once it's logged, so **run the check after the
   day's last reading.**
 - To strike out an entry, put `#` before it, as in `# 2026-05-15 temp A 999`.
 - A line that seems to hold a second entry is a mistake, since its ending may have been lost when
   two files were joined. That's a line where, after any opening `#` marks and spaces, a word other
-  than the first ends like a date and the next word is one of the five verbs. The rule has limits:
+  than the first ends like a date and the next word is one of the eight verbs. The rule has limits:
   - A comment can mention a date, but can't quote an entry in mid-line.
   - An entry that's joined to a bare `#` looks struck out, and is skipped. So is one that's joined
     to a comment line of one word, as in `# end2026-05-15 temp A 40`.
@@ -74,26 +113,36 @@ The proofs run from the lines that are read to the exit code, and hold for a log
   and every pile in a merge. Only a line that's blank or all comment gives no entry.
 - No verdict is given on a log with a reading above 100, or with a line that holds a second entry by
   the rule above.
-- An entry is refused exactly when its date goes back, a pile that it needs isn't standing, or it
-  would put a new pile in the place of a standing one.
+- An entry is refused exactly when its date goes back, a pile that it needs isn't standing, it would
+  put a new pile in the place of a standing one, it ships a load number a second time, or it recalls
+  a load that was never shipped or is already back.
 
 **Following the material**
 - A reading or a turning reaches every portion of the pile that it names, and no other. Each piece
   of a split has the whole history, and a merged pile has the histories of all that went into it.
-- No material leaves the site. Every portion is always in a standing pile, with all of its history,
-  and no standing pile is empty.
+- A load has just the histories that its pile had when it left, and so does the pile that it's
+  recalled into.
+- Material leaves only by `ship` or `discard`. Every portion is always in a standing pile, an
+  unrecalled load or a discard, with all of its history. No standing pile or load is empty.
 
 **The verdict**
 - A pile passes if and only if every portion in it has, along its own history, fifteen consecutive
   days that each have a reading and none at or below 55 °C, with five turnings inside those days.
+- A load passes if and only if every portion in it had such a period by the end of the day before it
+  left. No later entry changes that. It never passes if any of it was started in the fourteen days
+  before it left, or on that day.
 - Each period that's found is such a period for some portion of that material. If the material
   passes, each of its portions qualifies in one of the periods found.
 - A merged pile passes at that moment only if all the piles that went into it did. The site never
-  passes before the fifteenth day of the last pile that was started.
-- The report has a line with each standing pile's name and its true PASS or FAIL.
-- Given a log, the exit code is 0 only if every standing pile passes, and 1 only if one doesn't. If
-  its lines all parse, and it has entries and none is refused, then it's one of those two, unless
-  reading or writing fails.
+  passes before the fifteenth day of any pile that was started, unless all of that pile's material
+  was discarded.
+- The report has each standing pile's name and each load's number with its true PASS or FAIL, and
+  each discard's name and date. A certificate has its load's true PASS or FAIL.
+- Without `--load`, the exit code is 0 only if every standing pile and every unrecalled load passes,
+  and 1 only if one doesn't. With it, the code is 0 only if that load was shipped and passed, and 1
+  only if it was shipped and didn't.
+- If a log's lines all parse, and it has entries and none is refused, then the code is one of those
+  two, unless reading or writing fails or the log never ships the load that's asked for.
 
 **Where the proofs stop.** They judge the code by the definitions in
 [src/history.stet](src/history.stet) and [src/meaning.stet](src/meaning.stet), so those are the
@@ -109,10 +158,14 @@ the program with code 101.
 - Which turnings get a warning.
 - That no other kind of line break or space can hide an entry, or change what one says.
 - That a period is the portion's earliest, and the reasons for falling short.
-- The rest of the report: the printed dates, the batches, the counts, the order, and that it has no
+- The rest of the report and the certificate: the other dates and names, the batches, the recalls,
+  the line of loads that were shipped without passing, the counts, the order, and that they have no
   other lines.
-- The command line, that the log which is read is the one that it names, and which of codes 2 and 3
+- That a log without `ship`, `discard` or `recall` gets the report that it got before they were
+  added.
+- The command line, that the log and the load are the ones that it names, and which of codes 2 and 3
   is given.
 
-The tests compare verdicts, periods, reasons and the printed report with a plain model, on random
-sites whose splits and merges take up to five piles. They also run logs of up to a million lines.
+The tests compare verdicts, periods, reasons, the printed report and each certificate with a plain
+model, on random sites whose splits and merges take up to five piles. They also run logs of up to a
+million lines.

@@ -23,6 +23,9 @@ import ./turnings { Turnings }
 //   2026-06-02 recall T1 into E
 //   2026-06-03 discard E
 //
+// Shipping or discarding a pile ends it and frees its name. To send part of a pile, split it first.
+// A load number can be shipped once, and recalled once, under a free name and with its history.
+//
 // Exits with 0 if every standing pile and every unrecalled load passes, 1 if any falls short, and 2
 // if the log can't be used.
 //
