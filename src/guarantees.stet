@@ -46,14 +46,14 @@ pub spec fn destination(place: Place, event: Event) -> Place {
 
 // Every portion is still somewhere after the next entry, with all of its history so far.
 pub proof fn no_portion_is_lost(log: [Entry], entry: Entry, place: Place, batch: Int) {
-  require is_valid(log), can_follow(log, entry)
+  require can_follow(log, entry)
+  require entry.event is not :ship(_, load) or not was_recalled(log, load)  // True of a valid log.
   claim every history in held(log, place, batch) {
     carries_on(log + [entry], destination(place, entry.event), batch, history)
   }
 
   holder = destination(place, entry.event)
   next = log + [entry]
-  if entry.event is :ship(_, load) { only_shipped_loads_are_recalled(log, load) }
   prove every i, history in held(log, place, batch) {
     carries_on(next, holder, batch, history)
   } by {
@@ -77,6 +77,7 @@ pub proof fn no_batch_is_lost(log: [Entry], batch: Int) {
   before = log[..log.size - 1]
   if batch < batch_count(before) {
     no_batch_is_lost(before, batch)
+    if log[log.size - 1].event is :ship(_, load) { only_shipped_loads_are_recalled(before, load) }
     prove every place: Place {
       if held(before, place, batch).size > 0 { is_accounted_for(log, batch) }
     } by {
