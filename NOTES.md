@@ -1,10 +1,11 @@
 # Notes
 
 ## Open questions about the spec
-- **Does a comment count as having a new verb?** A log that never has `ship`, `discard` or `recall`
-  has to keep its report, but all three are verbs in rule 10. So an old log with a comment such as
-  `# due 2026-06-01 ship early` is now a mistake. It's taken to have the verb, since such a line
-  can't be told from a shipment whose line ending was lost.
+- **Should a mistake after the `--as-of` date stop the report?** The ticket leaves later entries
+  out, and asks for the report of that evening. But rules 6, 9 and 10 give no verdict on a log with
+  a mistake, and the ticket doesn't name them. So they're kept: the whole log is checked, and a
+  mistake anywhere in it gives exit code 2. A later line can belong to an earlier day, as when its
+  year is mistyped or it was entered late, and leaving it out could turn a FAIL into a PASS.
 
 ## Rules that must always hold
 1. Compost passes only after fifteen consecutive days above 55 °C, with at least five turnings
@@ -15,11 +16,13 @@
    another piece afterward.
 5. A merged pile passes only if every portion in it qualifies along its own history. Portions never
    pool their days or their turnings, so fresh material never passes in under fifteen days.
-6. No line of the log is skipped or guessed at. A log with a mistake gets no verdict.
+6. No line of the log is skipped or guessed at. A log with a mistake gets no verdict, even if the
+   mistake comes after the `--as-of` date.
 7. Material leaves only by `ship` or `discard`. Every portion is always in a standing pile, an
-   unrecalled load or a discard, and the report lists them all.
-8. Without `--load`, a log gets exit code 0 only if every standing pile and every unrecalled load
-   passes. With it, the code is 0 only if that load passed.
+   unrecalled load or a discard, and the report lists them all, as they stood on its date.
+8. With no option, a log gets exit code 0 only if every standing pile and every unrecalled load
+   passes. With `--load`, the code is 0 only if that load passed. With `--as-of`, it's 0 only if
+   every pile then standing and every load then away passes.
 9. No verdict is ever given on a log with a reading above 100.
 10. No verdict is ever given on a log with a line that holds a second entry. Set aside any `#` marks,
     spaces and tabs that open the line. It holds one if any remaining word but the first ends in the
@@ -29,12 +32,20 @@
     end of the day before it left. No later entry changes that.
 12. A load number is shipped only once, and recalled at most once. A recalled load keeps its whole
     history, in which the shipping day counts like any other.
-13. Without `--load`, a log that never has `ship`, `discard` or `recall` gets the report and exit
-    code that it got before those verbs were added.
+13. With no option, a log that never has `ship`, `discard` or `recall` gets the report and exit
+    code that it got before those verbs were added. A comment that holds a second entry with one of
+    them counts as having it.
+14. With `--as-of`, a pile passes if and only if every portion that was then in it had qualified by
+    the end of that date.
+15. A certificate shows any recall, so `--as-of` with `--load` gets no verdict.
+16. Without `--as-of`, every log gets the report, certificates and exit codes that it got before
+    that option was added.
 
 ## Other rules
 - The two lost line endings that rule 10 misses stay as README.md's limits. The owner has settled
   that.
+- A comment such as `# due 2026-06-01 ship early` is a mistake, even in an old log. The owner has
+  settled that too.
 - The period is exactly fifteen days, with five turnings inside it. A longer hot run whose turnings
   are spread more widely falls short.
 - A pass lasts after the pile cools, so merging finished piles passes at once.
@@ -44,7 +55,8 @@
 - The days on which a pile is started, split or merged count like any others.
 - A repeated turning is found by its date and name alone, so it gets its warning even if that name
   has since been given to a new pile. Warnings are printed as the log is read, with or without
-  `--load`, so they can come before a later line's mistake.
+  `--load`, so they can come before a later line's mistake. An entry after the `--as-of` date gets
+  no warning.
 - A reason gives the portion's longest run, or its fifteen hot days with the most turnings. A tie
   goes to the one with more turnings, and then to the latest.
 - When pieces of one batch rejoin, a reason need only be true of one piece that falls short. A piece
@@ -64,6 +76,9 @@
   a load number.
 - A comment begins at a word that begins with `#`. The log is UTF-8, with LF or CR LF line ends.
   Any other line break, such as CR, a form feed or U+2028, is a mistake, even in a comment.
-- If `--load` is given more than once, only the last one counts.
+- If `--load` or `--as-of` is given more than once, only the last one counts. An earlier `--as-of`
+  needn't even be a date.
+- With `--as-of`, the whole report is as of the last entry that counts, and so are its `now:` lines.
+  A date before the first entry gives `the log has no piles by DATE`, and so does an empty log.
 - A log that starts no pile is a mistake, and not a pass. One whose piles have all been discarded
   gets exit code 0.
