@@ -1,10 +1,11 @@
-// windrow [--load LOAD] LOG
+// windrow [--as-of DATE | --load LOAD] LOG
 //
 // Exits with 0 if all that's judged passes, 1 if any of it falls short, 2 if the log or the command
 // line can't be used, and 3 if the report couldn't be written.
 import cli
 import io
 import system
+import time
 import ./entry { Entry }
 import ./meaning { is_plausible, is_valid, load_passes, site_passes, was_shipped }
 import ./report
@@ -31,12 +32,16 @@ import ./turnings { Turnings }
 //
 // A load is judged at the end of the day before it left. With --load, exits with 0 if that load
 // passed, 1 if it didn't, and 2 if the log can't be used or never ships it.
+//
+// With --as-of, entries after that date are left out of the report, its exit code and its warnings.
+// A mistake anywhere in the log still gives exit code 2. It can't be used with --load.
 data Options {
+  as_of: Text?,         // show the site as it stood at the end of this date, such as 2026-05-15
   load: Text?,          // print just this load's certificate, for its buyer
   log: cli.FileOrDash,  // the log to check, or - for standard input
 }
 
-Options is cli.Cli { load as "--load LOAD", log as "LOG" }
+Options is cli.Cli { as_of as "--as-of DATE", load as "--load LOAD", log as "LOG" }
 
 fn complain(exit_code: u8, message: Str) -> u8 {
   io.report(exit_code, "windrow: {system.unquoted_line(message)}")
@@ -47,8 +52,9 @@ spec fn entries_read() -> [Entry] {
   entry.parse.calls.flat_map(call => if call.result is some(some(parsed)) { [parsed] } else { [] })
 }
 
-// A mistake's message begins with its line number.
-fn read_site(path: Path?) -> Site {
+// Returns the site as it stood at the end of `as_of`, or else of the log. The whole log is checked
+// either way, and a mistake's message begins with its line number.
+fn read_site(path: Path?, as_of: time.Date?) -> Site {
   // Each line is parsed once, as it was read, up to the end of the input.
   claim before entry.parse(line) {
     last io.Reader.read_line returned some(read)
@@ -65,30 +71,41 @@ fn read_site(path: Path?) -> Site {
   claim if fails entry.Mistake(_) { entry.parse failed _ or not is_valid(entries_read()) }
 
   var input = io.reader_or_stdin(path), site = Site.new(), turnings = Turnings.new()
+  var earlier: Site? = none  // The site at the end of `as_of`, once the log has gone past that.
   var line_number = 0
   while input.read_line() is some(line) {
     invariant entry.parse.calls.size == io.Reader.read_line.calls.size
     invariant entry.parse never failed and site.log == entries_read()
 
     line_number += 1
-    read_entry(edit site, edit turnings, line, line_number) catch mistake {
+    read_entry(edit site, edit earlier, edit turnings, line, line_number, as_of) catch mistake {
       fail entry.Mistake { message: "line {line_number}: {mistake.message}" }
     }
   }
 
-  site
+  earlier else site
 }
 
-fn read_entry(edit site: Site, edit turnings: Turnings, line: [u8], line_number: Int) {
+fn read_entry(
+  edit site: Site,
+  edit earlier: Site?,
+  edit turnings: Turnings,
+  line: [u8],
+  line_number: Int,
+  as_of: time.Date?,
+) {
   parsed = entry.parse(line) else return
+  is_later = as_of is some(date) and parsed.date > date
+  if is_later and earlier is none { earlier = copy site }
+
   site.apply(parsed, line_number)
-  if turnings.note(parsed) is some(warning) {
+  if not is_later and turnings.note(parsed) is some(warning) {
     io.print_error("windrow: line {line_number}: warning: {warning}")
   }
 }
 
 // Prints the log's report, or one load's certificate, and returns the exit code.
-fn judge(path: Path?, load: Text?) -> u8 {
+fn judge(path: Path?, load: Text?, as_of: Text?) -> u8 {
   // There's only a verdict on a log that was read to its end, and has no mistake.
   claim if result <= 1 {
     read_site returned _ and entry.parse never failed and is_valid(entries_read())
@@ -130,14 +147,25 @@ fn judge(path: Path?, load: Text?) -> u8 {
     or io.write_stdout failed _
     or (load is some(number) and not was_shipped(entries_read(), number))
 
-  site = read_site(path) catch e {
+  if as_of is not none and load is not none {
+    return complain(2, "--as-of can't be used with --load, which has to show any recall")
+  }
+
+  var date: time.Date? = none
+  if as_of is some(text) {
+    date = time.Date.parse(text)
+      else return complain(2, "--as-of needs a date such as 2026-05-01, but found '{text}'")
+  }
+
+  site = read_site(path, date) catch e {
     return match e {
       entry.Mistake(mistake) => complain(2, mistake.message)
       io.Error(reason) => complain(2, "{reason}")
     }
   }
 
-  survey = site.finish() else return complain(2, "the log has no piles")
+  by_date = if date is some(day) { " by {day}" } else { "" }
+  survey = site.finish() else return complain(2, "the log has no piles{by_date}")
   number = load else return deliver(report.write(survey), survey.passes())
   shipped = survey.loads.get(number) else return complain(2, "the log has no load {number}")
   deliver(report.certify(survey, number), shipped.pile.passes())
@@ -153,5 +181,5 @@ fn main() -> u8 {
     or (judge.calls.size == 1 and last judge returned code and code == result)
 
   options = cli.read<Options>("windrow") catch e { return cli.report(e) }
-  judge(options.log.path(), options.load)
+  judge(options.log.path(), options.load, options.as_of)
 }

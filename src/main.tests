@@ -543,6 +543,182 @@ test "a mistake after the load has left still means no certificate" with scenari
   })
 }
 
+// Pile A qualifies with the last entry of 2026-05-15, and is mixed with fresh material the next
+// day.
+fn spring_log() -> Text {
+  "# Spring\n" + hot_pile(15, [2, 5, 8, 11, 15]) + """
+    2026-05-16 start F
+    2026-05-16 merge A F into Blend
+    2026-05-16 temp Blend 58
+    """
+}
+
+test "--as-of leaves out the entries after its date" with scenarios {
+  report = """
+    Passing at the end of 2026-05-14: 0 of 1 pile
+
+    A: FAIL
+      Material started as A on 2026-05-01 (line 2)
+        falls short: only 14 of 15 days in its longest run, 2026-05-01 to 2026-05-14
+          now: 14 days above 55 °C since 2026-05-01, with 4 turnings
+
+    """
+  with_tool(() => {
+    expect run_command("--as-of 2026-05-14 -", input: spring_log())
+      == CommandResult { exit_code: 1, stdout: report }
+  })
+}
+
+test "--as-of counts every entry on its date" with scenarios {
+  with_tool(() => {
+    expect run_command("--as-of 2026-05-15 -", input: spring_log())
+      == CommandResult { stdout: passing_report.replace("line 1", "line 2") }
+  })
+}
+
+const recall_log = """
+  2026-05-01 start A
+  2026-05-01 temp A 60
+  2026-05-02 temp A 61
+  2026-05-02 split A into B C
+  2026-05-02 ship B as T1
+  2026-05-05 recall T1 into D
+  2026-05-06 discard C
+  2026-05-06 discard D
+
+  """
+
+test "a load is away until its recall, and the report has its last entry's date" with scenarios {
+  report = """
+    Passing at the end of 2026-05-02: 0 of 1 pile
+    Shipped without passing: T1
+
+    C: FAIL
+      Material started as A on 2026-05-01 (line 1)
+        falls short: only 2 of 15 days in its longest run, 2026-05-01 to 2026-05-02
+          now: 2 days above 55 °C since 2026-05-01, with 0 turnings
+
+    Shipped:
+      T1: FAIL, B on 2026-05-02
+
+    Judged as part of the piles above:
+      A: split into B, C on 2026-05-02
+
+    """
+  with_tool(() => {
+    expect run_command("--as-of 2026-05-04 -", input: recall_log)
+      == CommandResult { exit_code: 1, stdout: report }
+  })
+}
+
+test "piles that have since been discarded are still standing" with scenarios {
+  report = """
+    Passing at the end of 2026-05-05: 0 of 2 piles
+
+    C: FAIL
+      Material started as A on 2026-05-01 (line 1)
+        falls short: only 2 of 15 days in its longest run, 2026-05-01 to 2026-05-02
+          broken by no reading on 2026-05-03
+          now: no run, with no reading on 2026-05-05
+
+    D: FAIL
+      Material started as A on 2026-05-01 (line 1)
+        falls short: only 2 of 15 days in its longest run, 2026-05-01 to 2026-05-02
+          broken by no reading on 2026-05-03
+          now: no run, with no reading on 2026-05-05
+
+    Shipped:
+      T1: FAIL, B on 2026-05-02, recalled into D on 2026-05-05
+
+    Judged as part of the piles above:
+      A: split into B, C on 2026-05-02
+
+    """
+  with_tool(() => {
+    expect run_command("--as-of 2026-05-05 -", input: recall_log)
+      == CommandResult { exit_code: 1, stdout: report }
+  })
+}
+
+test "the last --as-of counts, and a late enough date gives the usual report" with scenarios {
+  options = each(
+    "--as-of 2026-05-06",
+    "--as-of 9999-12-31",
+    "--as-of 2026-05-01 --as-of 2026-12-31",
+    "--as-of never --as-of 2026-12-31",
+  )
+  report = """
+    Passing at the end of 2026-05-06: 0 of 0 piles
+
+    Shipped:
+      T1: FAIL, B on 2026-05-02, recalled into D on 2026-05-05
+
+    Discarded:
+      C on 2026-05-06
+      D on 2026-05-06
+
+    Judged as part of the piles above:
+      A: split into B, C on 2026-05-02
+
+    """
+  with_tool(() => {
+    expect run_command("{options} -", input: recall_log) == CommandResult { stdout: report }
+  })
+}
+
+test "a turning that's repeated after the date gets no warning" with scenarios {
+  log = hot_pile(15, [1, 4, 7, 15]) + """
+    2026-05-15 turn A
+    2026-05-16 turn A
+    2026-05-16 turn A
+    """
+  with_tool(() => {
+    expect run_command("--as-of 2026-05-15 -", input: log)
+      == CommandResult { stdout: passing_report, stderr: repeat_warning(21, "A", "2026-05-15") }
+  })
+}
+
+test "a mistake after the date still means no report" with scenarios {
+  (line, message) = each(
+    ("2026-05-15 temp A 40", "the log has to be in date order, but 2026-05-15 follows 2026-05-16"),
+    ("2026-05-17 temp A 999", "a reading can't be above 100 °C, but found '999'"),
+    ("2026-05-17 turn A # wet2026-05-15 temp A 40", "this line seems to hold a second entry"),
+    ("2026-05-17 turn B", "pile B hasn't been started"),
+  )
+  log = finished_pile() + "2026-05-16 temp A 60\n{line}\n"
+  with_tool(() => {
+    expect run_command("--as-of 2026-05-15 -", input: log)
+      == CommandResult { exit_code: 2, stderr: "windrow: line 23: {message}\n" }
+  })
+}
+
+test "a date before the first entry gets no report" with scenarios {
+  (log, date) =
+    each((recall_log, "2026-04-30"), (recall_log, "0000-01-01"), ("# nothing yet\n", "2026-04-30"))
+  with_tool(() => {
+    expect run_command("--as-of {date} -", input: log)
+      == CommandResult { exit_code: 2, stderr: "windrow: the log has no piles by {date}\n" }
+  })
+}
+
+test "--as-of takes only a real date, written as in the log" with scenarios {
+  value = each("2026-06-31", "2026-02-29", "2026-5-4", "20260504", "2026-05-04T12:00", "today", "")
+  message = "windrow: --as-of needs a date such as 2026-05-01, but found '{value}'\n"
+  with_tool(() => {
+    expect run_command("--as-of 2026-05-04 --as-of={value} -", input: recall_log)
+      == CommandResult { exit_code: 2, stderr: message }
+  })
+}
+
+test "--as-of can't hide a recall from a certificate" with scenarios {
+  options = each("--as-of 2026-05-04 --load T1", "--load T1 --as-of 2026-12-31")
+  message = "windrow: --as-of can't be used with --load, which has to show any recall\n"
+  with_tool(() => {
+    expect run_command("{options} -", input: recall_log)
+      == CommandResult { exit_code: 2, stderr: message }
+  })
+}
+
 test "a command line that can't be used gets no verdict" with scenarios {
   arguments = each("", "site.log site.log", "--quiet site.log", "--load T1", "site.log --load")
   with_tool(() => {
@@ -557,6 +733,8 @@ test "the help shows the log's format" with scenarios {
     for part in ["merge B C into D", "ship D as T1", "recall T1 into E", "discard E", "--load"] {
       expect help.contains(part)
     }
+
+    expect help.contains("--as-of DATE")
   })
 }
 
