@@ -143,6 +143,8 @@ test "a second entry needs only a date's shape and a verb" {
   expect mistake(line) == second_entry
 }
 
+expect mistake("# due 2026-06-01 ship early") == second_entry
+
 test "an entry can be struck out" {
   opening = each("#", "# ", "  ##", "\t# ## #", "# #\t")
   for line in sample_entries { expect parse("{opening}{line}") is none }
