@@ -1,7 +1,9 @@
 // Compares the checker with a plain model of the spec, on random sites. The model keeps the whole
 // diary of every route through the splits and merges, and tries every fifteen days in it.
 import random
+import server/scenarios { run_command }
 import ./entry
+import ./main
 import ./portion { Latest }
 import ./site { Site }
 
@@ -201,11 +203,13 @@ fn random_readings(edit rng: random.Rng) -> List<Int> {
 }
 
 // Most days are hot and about one in three has a turning, so that piles often only just pass or
-// only just fail. Piles are rearranged before, between and after a day's other events.
-fn random_site(seed: u64, has_departures: Bool = false) -> Model {
+// only just fail. Piles are rearranged before, between and after a day's other events. With
+// `as_of`, it's the same site as it stood on the evening of that day.
+fn random_site(seed: u64, has_departures: Bool = false, as_of: Int? = none) -> Model {
   var rng = random.new(seed), model = Model {}
   model.start(0, "A")
   for day in 0..15 + rng.below(30) {
+    if as_of is some(last) and day > last { break }
     if rng.below(100) == 0 { continue }
     for round in 0..2 {
       if rng.below(4) == 0 { model.rearrange(edit rng, day) }
@@ -373,6 +377,22 @@ test "random sites agree with the model" (seed: u64) { _ = expect_agreement(rand
 
 test "random sites that material leaves agree with the model" (seed: u64) {
   _ = expect_agreement(random_site(seed, has_departures: true))
+}
+
+type SiteDay = Int where 0 <= it <= 45  // No random site's log gets as far as the last of these.
+
+test "--as-of gives what the model had on that evening" (seed: u64, day: SiteDay) with scenarios {
+  log = random_site(seed, has_departures: true).log.join("\n")
+  then = random_site(seed, has_departures: true, as_of: day)
+  passes = then.failures().is_empty()
+    and then.piles.all((_, routes) => routes.all(route => route.first_period(day) is not none))
+
+  scenarios.run(main.main, autostart: false, () => {
+    outcome = run_command("--as-of {time.Date.from_day_number(day)} -", input: log)
+    expect outcome.stdout == then.report(check(then.log))
+    expect outcome.exit_code == if passes { 0 } else { 1 }
+    expect outcome == run_command("-", input: then.log.join("\n"))
+  })
 }
 
 test "the random sites have many merged piles that pass, and many that fail" {
