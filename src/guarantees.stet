@@ -1,10 +1,12 @@
 // Harm that no valid log can lead to. A Site agrees with its log, so these hold of the site too.
 // They would also catch a slip that was made in both the code and meaning.stet.
 import ./entry { Entry, Event }
-import ./history { Record, has_qualified }
+import ./history { Record, ends_by, has_qualified }
+import ./lemmas
 import ./meaning {
-  batch_count, can_follow, discarded_routes, is_away, is_standing, is_valid, judgment_day,
-  load_passes, load_routes, records, routes, shipping_day, site_passes, was_recalled, was_shipped,
+  batch_count, can_follow, discarded_routes, entries_by, pile_passed_on, pile_passes, is_away,
+  is_standing, is_valid, judgment_day, load_passes, load_routes, records, routes, shipping_day,
+  site_passes, was_recalled, was_shipped,
 }
 
 pub type Place = pile(Text) | load(Text) | discards
@@ -190,6 +192,41 @@ proof fn fresh_batch_was_discarded(log: [Entry], at: Int) {
   }
 
   no_batch_is_lost(log, batch)
+}
+
+// A survey is taken at the last entry that counts. The days from then to the date that was asked
+// for have no readings, so they can't change a verdict.
+pub proof fn quiet_days_change_no_verdict(log: [Entry], day: Int) {
+  require is_valid(entries_by(log, day)), entries_by(log, day).size > 0
+  claim every name: Text {
+    pile_passes(entries_by(log, day), name) == pile_passed_on(log, name, day)
+  }
+
+  counted = entries_by(log, day)
+  prove judgment_day(counted) <= day + 1
+  prove every name: Text {
+    every batch: Size {
+      every history in routes(counted, name, batch) {
+        has_qualified(history, judgment_day(counted)) == has_qualified(history, day + 1)
+      }
+    }
+  } by {
+    no_record_follows_the_log(counted, batch)
+    lemmas.no_period_ends_after_its_records(history, judgment_day(counted), day + 1)
+  }
+}
+
+proof fn no_record_follows_the_log(log: [Entry], batch: Int) {
+  require is_valid(log)
+  claim every name: Text {
+    every history in routes(log, name, batch) { ends_by(history, judgment_day(log) - 1) }
+  }
+
+  claim every number: Text {
+    every history in load_routes(log, number, batch) { ends_by(history, judgment_day(log) - 1) }
+  }
+
+  if log.size > 0 { no_record_follows_the_log(log[..log.size - 1], batch) }
 }
 
 pub proof fn only_shipped_loads_are_recalled(log: [Entry], number: Text) {

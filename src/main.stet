@@ -7,7 +7,11 @@ import io
 import system
 import time
 import ./entry { Entry }
-import ./meaning { is_plausible, is_valid, load_passes, site_passes, was_shipped }
+import ./guarantees
+import ./meaning {
+  entries_by, is_plausible, is_standing, is_valid, load_passes, pile_passed_on, site_passed_on,
+  site_passes, was_shipped,
+}
 import ./report
 import ./site { Site }
 import ./turnings { Turnings }
@@ -52,6 +56,11 @@ spec fn entries_read() -> [Entry] {
   entry.parse.calls.flat_map(call => if call.result is some(some(parsed)) { [parsed] } else { [] })
 }
 
+// Those of them that the report is about.
+spec fn entries_counted(as_of: time.Date?) -> [Entry] {
+  if as_of is some(date) { entries_by(entries_read(), date.day_number()) } else { entries_read() }
+}
+
 // Returns the site as it stood at the end of `as_of`, or else of the log. The whole log is checked
 // either way, and a mistake's message begins with its line number.
 fn read_site(path: Path?, as_of: time.Date?) -> Site {
@@ -67,7 +76,8 @@ fn read_site(path: Path?, as_of: time.Date?) -> Site {
       and entry.parse.calls.size == io.Reader.read_line.calls.size - 1
   }
 
-  claim if succeeds { entry.parse never failed and result.log == entries_read() }
+  claim if succeeds { entry.parse never failed and is_valid(entries_read()) }
+  claim if succeeds { result.log == entries_counted(as_of) }
   claim if fails entry.Mistake(_) { entry.parse failed _ or not is_valid(entries_read()) }
 
   var input = io.reader_or_stdin(path), site = Site.new(), turnings = Turnings.new()
@@ -76,6 +86,10 @@ fn read_site(path: Path?, as_of: time.Date?) -> Site {
   while input.read_line() is some(line) {
     invariant entry.parse.calls.size == io.Reader.read_line.calls.size
     invariant entry.parse never failed and site.log == entries_read()
+    invariant (earlier else site).log == entries_counted(as_of)
+    invariant if earlier is not none {
+      as_of is some(date) and site.log.last() is some(last) and last.date > date
+    }
 
     line_number += 1
     read_entry(edit site, edit earlier, edit turnings, line, line_number, as_of) catch mistake {
@@ -111,8 +125,11 @@ fn judge(path: Path?, load: Text?, as_of: Text?) -> u8 {
     read_site returned _ and entry.parse never failed and is_valid(entries_read())
   }
 
-  claim if result <= 1 and load is none { (result == 0) == site_passes(entries_read()) }
-  claim if result <= 1 and load is none {
+  claim if result <= 1 and load is none and as_of is none {
+    (result == 0) == site_passes(entries_read())
+  }
+
+  claim if result <= 1 and load is none and as_of is none {
     any Site.finish(_) returned some(survey) {
       survey.log == entries_read() and io.printed() == report.write(survey)
     }
@@ -128,6 +145,29 @@ fn judge(path: Path?, load: Text?, as_of: Text?) -> u8 {
     }
   }
 
+  // With a date, the report is that of just the entries up to it, and is never a certificate.
+  claim if result <= 1 and as_of is some(text) {
+    load is none
+      and time.Date.parse(text) is some(date)
+      and any Site.finish(_) returned some(survey) {
+        survey.log == entries_counted(date) and io.printed() == report.write(survey)
+      }
+  }
+
+  // Its verdicts are those of the end of that date, even if its last entry was days before.
+  claim if result <= 1 and as_of is some(text) and time.Date.parse(text) is some(date) {
+    (result == 0) == site_passed_on(entries_read(), date.day_number())
+  }
+
+  claim if result <= 1 and as_of is some(text) and time.Date.parse(text) is some(date) {
+    every name: Text {
+      if is_standing(entries_counted(date), name) {
+        io.printed() is some(printed)
+          and report.lists(printed, name, pile_passed_on(entries_read(), name, date.day_number()))
+      }
+    }
+  }
+
   // No verdict is ever given on a log with a reading above 100. This follows from the Reading
   // type, and so stops that from being widened.
   claim if result <= 1 {
@@ -139,13 +179,16 @@ fn judge(path: Path?, load: Text?, as_of: Text?) -> u8 {
     every entry.parse(line) returned _ { not entry.holds_second_entry(line.word_list()) }
   }
 
-  // Any log that has entries and no mistake gets a verdict, unless reading or writing fails, or it
-  // never ships the load that's asked for.
+  // Any log that has entries and no mistake gets a verdict, unless reading or writing fails, it
+  // never ships the load that's asked for, or --as-of can't be used.
   claim result <= 1
     or read_site failed _
     or entries_read() == []
     or io.write_stdout failed _
     or (load is some(number) and not was_shipped(entries_read(), number))
+    or (as_of is not none and load is not none)
+    or (as_of is some(text)
+      and (time.Date.parse(text) is not some(date) or entries_counted(date) == []))
 
   if as_of is not none and load is not none {
     return complain(2, "--as-of can't be used with --load, which has to show any recall")
@@ -166,6 +209,10 @@ fn judge(path: Path?, load: Text?, as_of: Text?) -> u8 {
 
   by_date = if date is some(day) { " by {day}" } else { "" }
   survey = site.finish() else return complain(2, "the log has no piles{by_date}")
+  if date is some(day) {
+    proof guarantees.quiet_days_change_no_verdict(entries_read(), day.day_number())
+  }
+
   number = load else return deliver(report.write(survey), survey.passes())
   shipped = survey.loads.get(number) else return complain(2, "the log has no load {number}")
   deliver(report.certify(survey, number), shipped.pile.passes())

@@ -147,3 +147,25 @@ pub spec fn site_passes(log: [Entry]) -> Bool {
       if is_away(log, number) { load_passes(log, number) }
     }
 }
+
+// The log without the entries that are dated after this day.
+pub spec fn entries_by(log: [Entry], day: Int) -> [Entry] {
+  log.filter(entry => entry.date.day_number() <= day)
+}
+
+// Whether every portion that was in the pile at the end of this day had qualified by then.
+pub spec fn pile_passed_on(log: [Entry], name: Str, day: Int) -> Bool {
+  every batch: Size {
+    every history in routes(entries_by(log, day), name, batch) { has_qualified(history, day + 1) }
+  }
+}
+
+// Whether every pile that was standing at the end of this day had passed, and every load then away.
+pub spec fn site_passed_on(log: [Entry], day: Int) -> Bool {
+  (every name: Text {
+    if is_standing(entries_by(log, day), name) { pile_passed_on(log, name, day) }
+  })
+    and every number: Text {
+      if is_away(entries_by(log, day), number) { load_passes(entries_by(log, day), number) }
+    }
+}

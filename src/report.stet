@@ -17,7 +17,7 @@ spec fn heading(name: Str, passes: Bool) -> [u8] {
 }
 
 // Whether a line of the report gives the pile this verdict.
-spec fn lists(report: [u8], name: Str, passes: Bool) -> Bool {
+pub spec fn lists(report: [u8], name: Str, passes: Bool) -> Bool {
   any at in 0..report.size { appears_at(report, "\n".bytes + heading(name, passes), at) }
 }
 
