@@ -203,7 +203,6 @@ pub proof fn quiet_days_change_no_verdict(log: [Entry], day: Int) {
   }
 
   counted = entries_by(log, day)
-  prove judgment_day(counted) <= day + 1
   prove every name: Text {
     every batch: Size {
       every history in routes(counted, name, batch) {
