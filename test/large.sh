@@ -100,3 +100,22 @@ code=0
 "$PROGRAM" --load early2539-0 sold.log > certificate || code=$?
 [ "$code" = 1 ]
 grep -q 'only 14 of 15 days' certificate
+
+# Checks that --as-of gives the report, warnings and exit code of the log when it's trimmed by hand.
+expect_as_trimmed() {
+  awk -v date="$2" '$1 <= date' "$1" > trimmed.log
+  expected_code=0
+  "$PROGRAM" trimmed.log > expected 2> expected_warnings || expected_code=$?
+  code=0
+  "$PROGRAM" --as-of "$2" "$1" > report 2> warnings || code=$?
+  [ "$code" = "$3" ] || { echo "$1 as of $2: expected exit code $3, but got $code"; exit 1; }
+  [ "$expected_code" = "$3" ]
+  cmp report expected
+  cmp warnings expected_warnings
+}
+
+expect_as_trimmed repeated.log 2097-03-31 0
+
+# The last load that left too soon is still away.
+expect_as_trimmed sold.log 2103-12-30 1
+grep -qx 'Shipped without passing: early2539-0' report
