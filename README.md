@@ -4,6 +4,7 @@ Checks a compost site's log. A pile passes if every portion of it stayed above 5
 consecutive days, with at least five turnings inside those days. Each portion is followed through
 splits and merges, and the report gives its qualifying dates or the reason that it falls short.
 It also lists what has left the site, and prints a certificate for any load that was shipped.
+And it can show the site as it stood on an earlier date.
 
 ## Build and run
 
@@ -61,6 +62,24 @@ The second line appears only after a recall. The exit code is 0 if that load pas
 whatever the other piles do and even if it was recalled. An unknown load, or a mistake anywhere in
 the log, gives exit code 2 and no certificate.
 
+## The site on an earlier date
+
+    tmp/windrow --as-of 2026-05-15 examples/site.log
+
+This prints the report that you'd have got on that evening, with its exit code and warnings. Every
+entry on that date counts, and later ones are left out. So a pile that has since been split, merged,
+shipped or discarded is still standing, and a load that has since been recalled is still away.
+
+The first line gives the date of the last entry that counts, which is earlier than the one that you
+asked for if nothing was logged that day. A date on or after the log's last day gives the usual
+report. If `--as-of` is given more than once, the last one counts.
+
+Each of these gives exit code 2 and no report:
+- A date before the log's first entry, or a value that isn't a real date written as in the log.
+- `--as-of` together with `--load`, since a buyer's certificate has to show any recall.
+- **A mistake anywhere in the log, even after that date.** A line that's misdated or out of order
+  could belong to a day that counts.
+
 ## The log
 
     2026-05-01 start A            # a new pile of fresh material
@@ -87,8 +106,8 @@ the log, gives exit code 2 and no certificate.
 - A load number follows the rules for pile names and may match one, but can be shipped only once.
 - A load can be recalled once, under a free name. It keeps its whole history, in which the shipping
   day counts like any other. A day without a reading breaks its run as usual.
-- Standing piles are judged at the end of the log's last day. A portion that has qualified stays
-  qualified.
+- Standing piles are judged at the end of the log's last day, unless you give `--as-of`. A portion
+  that has qualified stays qualified.
 - The program never looks at the clock. A day counts once it's logged, so **run the check after the
   day's last reading.**
 - To strike out an entry, put `#` before it, as in `# 2026-05-15 temp A 999`.
@@ -109,6 +128,7 @@ The proofs run from the lines that are read to the exit code, and hold for a log
 **Reading the log**
 - A verdict is only given once every line has been read, and each of its entries has been applied in
   order. A line that can't be parsed, or an entry that's refused, means that there's no verdict.
+  That holds with `--as-of` too, for the lines after its date.
 - An entry has all the words of its line, up to any comment: every reading, every piece of a split
   and every pile in a merge. Only a line that's blank or all comment gives no entry.
 - No verdict is given on a log with a reading above 100, or with a line that holds a second entry by
@@ -138,11 +158,16 @@ The proofs run from the lines that are read to the exit code, and hold for a log
   was discarded.
 - The report has each standing pile's name and each load's number with its true PASS or FAIL, and
   each discard's name and date. A certificate has its load's true PASS or FAIL.
-- Without `--load`, the exit code is 0 only if every standing pile and every unrecalled load passes,
-  and 1 only if one doesn't. With it, the code is 0 only if that load was shipped and passed, and 1
-  only if it was shipped and didn't.
+- With no option, the exit code is 0 only if every standing pile and every unrecalled load passes,
+  and 1 only if one doesn't. With `--load`, the code is 0 only if that load was shipped and passed,
+  and 1 only if it was shipped and didn't.
+- With `--as-of`, the report is made from just the entries up to the end of that date, and is never
+  a certificate. It has each pile that was then standing, with PASS if every portion then in it had
+  qualified by the end of that date, and FAIL if not. The exit code is 0 only if all of those piles
+  and every load then away pass, and 1 only if one doesn't.
 - If a log's lines all parse, and it has entries and none is refused, then the code is one of those
-  two, unless reading or writing fails or the log never ships the load that's asked for.
+  two, unless reading or writing fails, the log never ships the load that's asked for, or `--as-of`
+  isn't a date, is before the first entry or comes with `--load`.
 
 **Where the proofs stop.** They judge the code by the definitions in
 [src/history.stet](src/history.stet) and [src/meaning.stet](src/meaning.stet), so those are the
@@ -155,7 +180,7 @@ the program with code 101.
 **Only tested**
 - That a well-formed line is accepted, that a misleading name isn't, and the wording and line
   numbers of mistakes and warnings.
-- Which turnings get a warning.
+- Which turnings get a warning, and that none after the `--as-of` date does.
 - That no other kind of line break or space can hide an entry, or change what one says.
 - That a period is the portion's earliest, and the reasons for falling short.
 - The rest of the report and the certificate: the other dates and names, the batches, the recalls,
@@ -163,8 +188,9 @@ the program with code 101.
   other lines.
 - That a log without `ship`, `discard` or `recall` gets the report that it got before they were
   added.
-- The command line, that the log and the load are the ones that it names, and which of codes 2 and 3
-  is given.
+- That `--as-of` prints, word for word, what the log prints when it's trimmed by hand.
+- The command line, that the log, the load and the date are the ones that it names, and which of
+  codes 2 and 3 is given.
 
 The tests compare verdicts, periods, reasons, the printed report and each certificate with a plain
 model, on random sites whose splits and merges take up to five piles. They also run logs of up to a
