@@ -123,19 +123,20 @@ Each of these gives exit code 2 and no report:
 
 ## What's proved, and what's tested
 
-The proofs run from the lines that are read to the exit code, and hold for a log of any size.
+The proofs run from the lines that are read to the exit code, and hold for a log of any size. A
+*portion* is compost that has all had the same history. A *period* is fifteen consecutive days that
+each have a reading and none at or below 55 °C, with at least five turnings inside those days.
 
 **Reading the log**
-- A verdict is only given once every line has been read, and each of its entries has been applied in
-  order. A line that can't be parsed, or an entry that's refused, means that there's no verdict.
-  That holds with `--as-of` too, for the lines after its date.
+- Exit code 0 or 1 is given only once every line has been read, and every entry applied in order.
+- A log with a mistake never gets either code, even if the mistake is after the `--as-of` date. That
+  covers a line that can't be parsed, a reading above 100, a line that holds a second entry by the
+  rule above, and an entry that's refused. That no report is printed either is only tested.
 - An entry has all the words of its line, up to any comment: every reading, every piece of a split
   and every pile in a merge. Only a line that's blank or all comment gives no entry.
-- No verdict is given on a log with a reading above 100, or with a line that holds a second entry by
-  the rule above.
-- An entry is refused exactly when its date goes back, a pile that it needs isn't standing, it would
-  put a new pile in the place of a standing one, it ships a load number a second time, or it recalls
-  a load that was never shipped or is already back.
+- A well-formed entry is refused exactly when its date goes back, a pile that it needs isn't
+  standing, it would put a new pile in the place of a standing one, it ships a load number a second
+  time, or it recalls a load that was never shipped or is already back.
 
 **Following the material**
 - A reading or a turning reaches every portion of the pile that it names, and no other. Each piece
@@ -146,16 +147,16 @@ The proofs run from the lines that are read to the exit code, and hold for a log
   unrecalled load or a discard, with all of its history. No standing pile or load is empty.
 
 **The verdict**
-- A pile passes if and only if every portion in it has, along its own history, fifteen consecutive
-  days that each have a reading and none at or below 55 °C, with five turnings inside those days.
-- A load passes if and only if every portion in it had such a period by the end of the day before it
+- A pile passes if and only if every portion in it has had a period, along its own history.
+- A load passes if and only if every portion in it had a period by the end of the day before it
   left. No later entry changes that. It never passes if any of it was started in the fourteen days
   before it left, or on that day.
-- Each period that's found is such a period for some portion of that material. If the material
-  passes, each of its portions qualifies in one of the periods found.
-- A merged pile passes at that moment only if all the piles that went into it did. The site never
-  passes before the fifteenth day of any pile that was started, unless all of that pile's material
-  was discarded.
+- The qualifying dates that are found for some material are a true period of at least one of its
+  portions. If the material passes, a period is found for every portion. Printing those dates, in
+  the report or on a certificate, is only tested.
+- Just after a merge, the merged pile passes only if all the piles that went into it did.
+- The site as a whole never passes before the fifteenth day of any pile that was started, unless all
+  of that pile's material was discarded.
 - The report has each standing pile's name and each load's number with its true PASS or FAIL, and
   each discard's name and date. A certificate has its load's true PASS or FAIL.
 - With no option, the exit code is 0 only if every standing pile and every unrecalled load passes,
@@ -165,9 +166,10 @@ The proofs run from the lines that are read to the exit code, and hold for a log
   a certificate. It has each pile that was then standing, with PASS if every portion then in it had
   qualified by the end of that date, and FAIL if not. The exit code is 0 only if all of those piles
   and every load then away pass, and 1 only if one doesn't.
-- If a log's lines all parse, and it has entries and none is refused, then the code is one of those
-  two, unless reading or writing fails, the log never ships the load that's asked for, or `--as-of`
-  isn't a date, is before the first entry or comes with `--load`.
+- A log that has entries and no mistake always gets exit code 0 or 1, unless:
+  - reading or writing fails,
+  - the log never ships the load that's asked for, or
+  - `--as-of` isn't a date, is before the first entry or comes with `--load`.
 
 **Where the proofs stop.** They judge the code by the definitions in
 [src/history.stet](src/history.stet) and [src/meaning.stet](src/meaning.stet), so those are the
@@ -183,9 +185,9 @@ the program with code 101.
 - Which turnings get a warning, and that none after the `--as-of` date does.
 - That no other kind of line break or space can hide an entry, or change what one says.
 - That a period is the portion's earliest, and the reasons for falling short.
-- The rest of the report and the certificate: the other dates and names, the batches, the recalls,
-  the line of loads that were shipped without passing, the counts, the order, and that they have no
-  other lines.
+- The rest of the report and the certificate: the certificate's load number, the other dates and
+  names, the `Material started as` lines, the recalls, the line of loads that were shipped without
+  passing, the counts, the order, and that they have no other lines.
 - That a log without `ship`, `discard` or `recall` gets the report that it got before they were
   added.
 - That `--as-of` prints, word for word, what the log prints when it's trimmed by hand.
