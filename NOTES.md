@@ -1,11 +1,7 @@
 # Notes
 
 ## Open questions about the spec
-- **Should a mistake after the `--as-of` date stop the report?** The ticket leaves later entries
-  out, and asks for the report of that evening. But rules 6, 9 and 10 give no verdict on a log with
-  a mistake, and the ticket doesn't name them. So they're kept: the whole log is checked, and a
-  mistake anywhere in it gives exit code 2. A later line can belong to an earlier day, as when its
-  year is mistyped or it was entered late, and leaving it out could turn a FAIL into a PASS.
+None.
 
 ## Rules that must always hold
 1. Compost passes only after fifteen consecutive days above 55 °C, with at least five turnings
@@ -46,6 +42,7 @@
   that.
 - A comment such as `# due 2026-06-01 ship early` is a mistake, even in an old log. The owner has
   settled that too.
+- A mistake after the `--as-of` date stops the report, as rule 6 says. The owner has settled that.
 - The period is exactly fifteen days, with five turnings inside it. A longer hot run whose turnings
   are spread more widely falls short.
 - A pass lasts after the pile cools, so merging finished piles passes at once.
