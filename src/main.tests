@@ -692,6 +692,39 @@ test "a mistake after the date still means no report" with scenarios {
   })
 }
 
+// Pile A passes on 2026-05-15, and part of it then leaves as T1. The line comes after all of that,
+// and has to be refused whatever the options.
+fn expect_refused(line: Str, message: Str) {
+  log = finished_pile() + "2026-05-16 split A into A Sold\n2026-05-16 ship Sold as T1\n{line}\n"
+  with_tool(() => {
+    for arguments in ["-", "--as-of 2026-05-15 -", "--load T1 -"] {
+      expect run_command(arguments, input: log)
+        == CommandResult { exit_code: 2, stderr: "windrow: line 24: {message}\n" }
+    }
+  })
+}
+
+test "a number after # doesn't hide a reading or a piece" with scenarios {
+  (event, word) = each(("temp A 60 #2 40", "#2"), ("split A into A B #3", "#3"))
+  expect_refused(
+    "2026-05-16 {event}",
+    "'{word}' could be part of the entry: put a space after # for a comment",
+  )
+}
+
+test "a comment can still hold a number" with scenarios {
+  log = finished_pile() + """
+    2026-05-15 temp A 60 61 # 2 probes
+    2026-05-15 temp A 60 #note
+    2026-05-15 temp A 60 # probe #2
+    2026-05-15 temp A 60 # 2 40
+    #2026-05-15 temp A 999
+    """
+  with_tool(() => {
+    expect run_command("-", input: log) == CommandResult { stdout: passing_report }
+  })
+}
+
 test "a date before the first entry gets no report" with scenarios {
   (log, date) =
     each((recall_log, "2026-04-30"), (recall_log, "0000-01-01"), ("# nothing yet\n", "2026-04-30"))
