@@ -64,6 +64,12 @@ spec fn has_date_shape_at_end(word: [u8]) -> Bool {
   }
 }
 
+// Whether the words that are left out after an entry begin like a number, as in `#2 40`.
+pub spec fn hides_numbered_words(line: [u8]) -> Bool {
+  kept = words_of(line).size
+  kept > 0 and line.word_list().get(kept) is some(word) and word is ['#', '0'..='9', ..]
+}
+
 // Returns none for a line that's blank or only a comment.
 pub fn parse(line: [u8]) -> Entry? {
   // No word is skipped or guessed at.
@@ -77,6 +83,7 @@ pub fn parse(line: [u8]) -> Entry? {
   }
 
   claim if succeeds { not holds_second_entry(line.word_list()) }
+  claim if succeeds { not hides_numbered_words(line) }
 
   text = line.utf8() else fail Mistake { message: "this isn't UTF-8 text" }
   check_is_one_line(text)

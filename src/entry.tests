@@ -150,6 +150,26 @@ test "an entry can be struck out" {
   for line in sample_entries { expect parse("{opening}{line}") is none }
 }
 
+test "after any entry, # opens a comment unless a digit from 0 to 9 comes next" {
+  chars = all_chars_where(char => char is ' '..='~' | '²' | '٢' | '２')
+  for line in sample_entries {
+    for gap in [" ", "\t", "  "] {
+      for char in chars {
+        for rest in ["", "b", " 40", " #2"] {
+          commented = "{line}{gap}#{char}{rest}"
+          if char is '0'..='9' {
+            expect mistake(commented).starts_with("'#{char}{rest.cut(' ').0}' could be part of")
+          } else {
+            expect parse(commented) == parse(line)
+          }
+
+          expect parse("{gap}#{commented}") is none
+        }
+      }
+    }
+  }
+}
+
 test "a comment can mention a date or a verb" {
   comment = each(
     "checked 2026-04-30",

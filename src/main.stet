@@ -179,6 +179,11 @@ fn judge(path: Path?, load: Text?, as_of: Text?) -> u8 {
     every entry.parse(line) returned _ { not entry.holds_second_entry(line.word_list()) }
   }
 
+  // Nor on one where a comment could be the rest of its entry, such as a second probe's reading.
+  claim if result <= 1 {
+    every entry.parse(line) returned _ { not entry.hides_numbered_words(line) }
+  }
+
   // Any log that has entries and no mistake gets a verdict, unless reading or writing fails, it
   // never ships the load that's asked for, or --as-of can't be used.
   claim result <= 1
