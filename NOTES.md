@@ -30,12 +30,14 @@ None.
     history, in which the shipping day counts like any other.
 13. With no option, a log that never has `ship`, `discard` or `recall` gets the report and exit
     code that it got before those verbs were added. A comment that holds a second entry with one of
-    them counts as having it.
+    them counts as having it. Rule 17 and those after it outrank this one.
 14. With `--as-of`, a pile passes if and only if every portion that was then in it had qualified by
     the end of that date.
 15. A certificate shows any recall, so `--as-of` with `--load` gets no verdict.
 16. Without `--as-of`, every log gets the report, certificates and exit codes that it got before
-    that option was added.
+    that option was added. Rule 17 and those after it outrank this one too.
+17. No verdict is ever given on a log in which a comment follows an entry, and has a digit from 0 to
+    9 straight after its opening `#`.
 
 ## Other rules
 - The two lost line endings that rule 10 misses stay as README.md's limits. The owner has settled

@@ -110,6 +110,9 @@ Each of these gives exit code 2 and no report:
   that has qualified stays qualified.
 - The program never looks at the clock. A day counts once it's logged, so **run the check after the
   day's last reading.**
+- A comment that follows an entry can't have a digit from 0 to 9 straight after its opening `#`. So
+  `temp A 60 #2 40` is a mistake, while `# 2 probes`, `#note` and `# probe #2` are comments. The
+  rule has a limit: in `60 # 2 40`, the 40 isn't read.
 - To strike out an entry, put `#` before it, as in `# 2026-05-15 temp A 999`.
 - A line that seems to hold a second entry is a mistake, since its ending may have been lost when
   two files were joined. That's a line where, after any opening `#` marks and spaces, a word other

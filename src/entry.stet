@@ -96,6 +96,7 @@ pub fn parse(line: [u8]) -> Entry? {
   date = time.Date.parse(first)
     else fail Mistake { message: "expected a date such as 2026-05-01, but found '{first}'" }
 
+  if all_words.get(words.size) is some(opening) { check_opens_comment(opening) }
   Entry { date, event: parse_event(words[1..]) }
 }
 
@@ -134,6 +135,15 @@ fn is_verb(word: Str) -> Bool {
 fn ends_like_date(word: [u8]) -> Bool {
   word is [.., y1, y2, y3, y4, '-', m1, m2, '-', d1, d2]
     and [y1, y2, y3, y4, m1, m2, d1, d2].all(byte => byte.is_digit())
+}
+
+// After an entry, `#2 40` may mean that probe 2 read 40, and a comment would hide that reading.
+fn check_opens_comment(word: Str) {
+  if word.get(1) is some(byte) and byte.is_digit() {
+    fail Mistake {
+      message: "'{word}' could be part of the entry: put a space after # for a comment",
+    }
+  }
 }
 
 fn parse_event(words: [Str]) -> Event {
