@@ -725,6 +725,13 @@ test "a comment can still hold a number" with scenarios {
   })
 }
 
+const zero_byte = "this line has a zero byte, so the log is damaged or isn't UTF-8 text"
+
+test "zeros from one comment to the next don't hide a cold reading" with scenarios {
+  lost = " round\n2026-05-15 temp A 40\n# evening"
+  expect_refused("# morning{"\u{0}".repeat(lost.size)} round", zero_byte)
+}
+
 test "a date before the first entry gets no report" with scenarios {
   (log, date) =
     each((recall_log, "2026-04-30"), (recall_log, "0000-01-01"), ("# nothing yet\n", "2026-04-30"))
