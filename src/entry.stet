@@ -84,6 +84,7 @@ pub fn parse(line: [u8]) -> Entry? {
 
   claim if succeeds { not holds_second_entry(line.word_list()) }
   claim if succeeds { not hides_numbered_words(line) }
+  claim if succeeds { not line.has(0) }
 
   text = line.utf8() else fail Mistake { message: "this isn't UTF-8 text" }
   check_is_one_line(text)

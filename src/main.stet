@@ -184,6 +184,11 @@ fn judge(path: Path?, load: Text?, as_of: Text?) -> u8 {
     every entry.parse(line) returned _ { not entry.hides_numbered_words(line) }
   }
 
+  // Nor on one that has had any of its bytes turned into zeros, as after a crash.
+  claim if result <= 1 {
+    every entry.parse(line) returned _ { not line.has(0) }
+  }
+
   // Any log that has entries and no mistake gets a verdict, unless reading or writing fails, it
   // never ships the load that's asked for, or --as-of can't be used.
   claim result <= 1

@@ -732,6 +732,21 @@ test "zeros from one comment to the next don't hide a cold reading" with scenari
   expect_refused("# morning{"\u{0}".repeat(lost.size)} round", zero_byte)
 }
 
+test "a log gets no verdict once any stretch of it is zeros" (at: u8, more: u8) with scenarios {
+  intact = "\u{feff}# Öst\r\n2026-05-01 start Öst\n\n# morning round, in °C\n"
+    + "2026-05-01 temp Öst 60 40 # wet\r\n#2026-05-01 turn Öst\n# evening round\n"
+  var log = copy intact.bytes
+  first = Int(at) % log.size
+  last = first + Int(more) % (log.size - first)
+  log[first..last + 1].fill(0)
+  line_number = 1 + log[..first].count(byte => byte == '\n')
+  with_tool(() => {
+    expect run_command("-", input: intact).exit_code == 1
+    expect run_command("-", input: log)
+      == CommandResult { exit_code: 2, stderr: "windrow: line {line_number}: {zero_byte}\n" }
+  })
+}
+
 test "a date before the first entry gets no report" with scenarios {
   (log, date) =
     each((recall_log, "2026-04-30"), (recall_log, "0000-01-01"), ("# nothing yet\n", "2026-04-30"))
