@@ -38,6 +38,7 @@ None.
     that option was added. Rule 17 and those after it outrank this one too.
 17. No verdict is ever given on a log in which a comment follows an entry, and has a digit from 0 to
     9 straight after its opening `#`.
+18. No verdict is ever given on a log with a zero byte, even in a comment.
 
 ## Other rules
 - The two lost line endings that rule 10 misses stay as README.md's limits. The owner has settled

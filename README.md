@@ -114,6 +114,8 @@ Each of these gives exit code 2 and no report:
   `temp A 60 #2 40` is a mistake, while `# 2 probes`, `#note` and `# probe #2` are comments. The
   rule has a limit: in `60 # 2 40`, the 40 isn't read.
 - To strike out an entry, put `#` before it, as in `# 2026-05-15 temp A 999`.
+- A line with a zero byte is a mistake, even if that's in a comment, since a crash can turn whole
+  entries into zeros.
 - A line that seems to hold a second entry is a mistake, since its ending may have been lost when
   two files were joined. That's a line where, after any opening `#` marks and spaces, a word other
   than the first ends like a date and the next word is one of the eight verbs. The rule has limits:

@@ -86,6 +86,12 @@ pub fn parse(line: [u8]) -> Entry? {
   claim if succeeds { not hides_numbered_words(line) }
   claim if succeeds { not line.has(0) }
 
+  // A crash can turn whole lines into zeros, which a comment would hide. They may also cut a
+  // character in two, so look for them before decoding.
+  if line.has(0) {
+    fail Mistake { message: "this line has a zero byte, so the log is damaged or isn't UTF-8 text" }
+  }
+
   text = line.utf8() else fail Mistake { message: "this isn't UTF-8 text" }
   check_is_one_line(text)
 

@@ -198,8 +198,9 @@ test "an entry that's joined to a bare # or a comment of one word looks struck o
   expect parse("{each("#", "# ", "# end")}2026-05-15 temp A 40") is none
 }
 
-test "a comment can hold any character that stays on its line" {
-  comment = all_chars_where(char => not starts_new_line(char)).map(char => "{char}").join("")
+test "a comment can hold any character that stays on its line, but for a zero byte" {
+  allowed = all_chars_where(char => not starts_new_line(char) and char != '\u{0}')
+  comment = allowed.map(char => "{char}").join("")
   expect event("turn A # {comment}") == :observe("A", [:turning])
 }
 
