@@ -747,6 +747,11 @@ test "a log gets no verdict once any stretch of it is zeros" (at: u8, more: u8) 
   })
 }
 
+test "the word 'and' doesn't become a pile or a load" with scenarios {
+  (event, named) = each(("split A into B and C", "pile"), ("ship A as and", "load"))
+  expect_refused("2026-05-16 {event}", "'and' can't be the name of a {named}")
+}
+
 test "a date before the first entry gets no report" with scenarios {
   (log, date) =
     each((recall_log, "2026-04-30"), (recall_log, "0000-01-01"), ("# nothing yet\n", "2026-04-30"))
