@@ -70,6 +70,20 @@ pub spec fn hides_numbered_words(line: [u8]) -> Bool {
   kept > 0 and line.word_list().get(kept) is some(word) and word is ['#', '0'..='9', ..]
 }
 
+// Whether a word that joins names is itself taken for a pile's name or a load number.
+pub spec fn names_joining_word(event: Event) -> Bool {
+  has_name(event, "into") or has_name(event, "and")
+}
+
+spec fn has_name(event: Event, name: Str) -> Bool {
+  match event {
+    :start(pile) | :observe(pile, _) | :discard(pile) => pile == name
+    :split(pile, others) | :merge(others, pile) => pile == name
+      or any other in others { other == name }
+    :ship(pile, load) | :recall(load, pile) => pile == name or load == name
+  }
+}
+
 // Returns none for a line that's blank or only a comment.
 pub fn parse(line: [u8]) -> Entry? {
   // No word is skipped or guessed at.
@@ -85,6 +99,7 @@ pub fn parse(line: [u8]) -> Entry? {
   claim if succeeds { not holds_second_entry(line.word_list()) }
   claim if succeeds { not hides_numbered_words(line) }
   claim if succeeds { not line.has(0) }
+  claim if succeeds and result is some(entry) { not names_joining_word(entry.event) }
 
   // A crash can turn whole lines into zeros, which a comment would hide. They may also cut a
   // character in two, so look for them before decoding.

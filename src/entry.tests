@@ -187,6 +187,18 @@ test "a comment can mention a date or a verb" {
   expect event("turn A # {comment}") == :observe("A", [:turning])
 }
 
+test "wherever a name goes, a joining word is refused, and a word that's like one isn't" {
+  name = each("and", "into", "And", "AND", "sand", "andy", "Into", "as")
+  for line in sample_entries {
+    for replaced in line.words().filter(word => word[0] is 'A'..='Z') {
+      named = if replaced == "T1" { "load" } else { "pile" }
+      refusal = "'{name}' can't be the name of a {named}"
+      expect mistake(line.replace(replaced, name))
+        == if name is "and" | "into" { refusal } else { "no mistake" }
+    }
+  }
+}
+
 test "a pile can be named after a date or a verb" {
   expect event("temp 2026-05-01 60") == :observe("2026-05-01", [:reading(60)])
   expect event("merge turn 2026-04-01 into start") == :merge(["turn", "2026-04-01"], "start")

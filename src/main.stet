@@ -189,6 +189,11 @@ fn judge(path: Path?, load: Text?, as_of: Text?) -> u8 {
     every entry.parse(line) returned _ { not line.has(0) }
   }
 
+  // Nor on one that has a pile or a load called `into` or `and`.
+  claim if result <= 1 {
+    every parsed in entries_read() { not entry.names_joining_word(parsed.event) }
+  }
+
   // Any log that has entries and no mistake gets a verdict, unless reading or writing fails, it
   // never ships the load that's asked for, or --as-of can't be used.
   claim result <= 1
