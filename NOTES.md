@@ -39,6 +39,7 @@ None.
 17. No verdict is ever given on a log in which a comment follows an entry, and has a digit from 0 to
     9 straight after its opening `#`.
 18. No verdict is ever given on a log with a zero byte, even in a comment.
+19. No verdict is ever given on a log that has `and` or `into` as a pile's name or a load number.
 
 ## Other rules
 - The two lost line endings that rule 10 misses stay as README.md's limits. The owner has settled
@@ -71,9 +72,9 @@ None.
   rejoin on the shipping day, that day's entries have a say in which of them is listed.
 - Readings are exact, and may have an exponent, as in `6.1e1`. One that needs more than 15 decimal
   places, or is below -9,223, is a mistake.
-- Names are case-sensitive. A name can't be `into`, begin with `#`, or hold a control character or
-  one that can't be seen, such as a no-break or zero-width space. It can be `as`. The same goes for
-  a load number.
+- Names are case-sensitive. A name can't begin with `#`, or hold a control character or one that
+  can't be seen, such as a no-break or zero-width space. It can be `as`. The same goes for a load
+  number.
 - A comment begins at a word that begins with `#`. The log is UTF-8, with LF or CR LF line ends.
   Any other line break, such as CR, a form feed or U+2028, is a mistake, even in a comment.
 - If `--load` or `--as-of` is given more than once, only the last one counts. An earlier `--as-of`

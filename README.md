@@ -102,6 +102,8 @@ Each of these gives exit code 2 and no report:
   earlier one gets a warning on standard error, which changes neither the report nor the exit code.
 - A name is one word. A split or a merge ends the piles that go into it, but may reuse their names.
   To add fresh material to A, log `start F` and then `merge A F into A`.
+- A name can't be `into` or `and`, so `split A into B and C` is a mistake. The rule has a limit: any
+  other name after a split's `into` is a piece, even `And` or `&`.
 - `ship` and `discard` end a standing pile and free its name. To send part of a pile, split it first.
 - A load number follows the rules for pile names and may match one, but can be shipped only once.
 - A load can be recalled once, under a free name. It keeps its whole history, in which the shipping

@@ -170,6 +170,7 @@ fn check_opens_comment(word: Str) {
 
 fn parse_event(words: [Str]) -> Event {
   claim if succeeds { spells(words, result) }
+  claim if succeeds { not names_joining_word(result) }
   claim if succeeds { is_verb(words[0]) }  // So a new verb can't get past `check_is_one_entry`.
 
   match words {
@@ -212,8 +213,8 @@ fn parse_reading(word: Str) -> Observation {
 }
 
 fn parse_name(word: Str, named: Str = "pile") -> Text {
-  if word == "into" {
-    fail Mistake { message: "'into' can't be the name of a {named}" }
+  if word is "into" | "and" {
+    fail Mistake { message: "'{word}' can't be the name of a {named}" }
   }
 
   for char in word.chars {
@@ -234,6 +235,9 @@ fn parse_name(word: Str, named: Str = "pile") -> Text {
 
 fn parse_names(words: [Str]) -> List<Text> {
   claim if succeeds { result == words }
+  claim if succeeds {
+    every name in result { name != "into" and name != "and" }
+  }
 
   var names = Set<Text>()
   for word in words {
