@@ -427,6 +427,33 @@ test "every discard is listed, even if no pile is left" with scenarios {
   })
 }
 
+test "piles that were merged and then discarded aren't called judged" with scenarios {
+  log = finished_pile() + """
+    2026-05-16 start B
+    2026-05-16 start C
+    2026-05-16 merge B C into D
+    2026-05-16 discard D
+    """
+  report = """
+    Passing at the end of 2026-05-16: 1 of 1 pile
+
+    A: PASS
+      Material started as A on 2026-05-01 (line 1)
+        qualified 2026-05-01 to 2026-05-15
+
+    Discarded:
+      D on 2026-05-16
+
+    Split or merged:
+      B: merged into D on 2026-05-16
+      C: merged into D on 2026-05-16
+
+    """
+  with_tool(() => {
+    expect run_command("-", input: log) == CommandResult { stdout: report }
+  })
+}
+
 test "a certificate keeps its verdict after a recall" with scenarios {
   log = finished_pile() + """
     2026-05-15 split A into B C
