@@ -324,7 +324,7 @@ fn Model.report(self, survey: Survey) -> Text {
   if not @shipments.is_empty() { body.add("\nShipped:\n") }
   for load in @shipments { body.add(load.report_line()) }
   if not @discards.is_empty() { body.add("\nDiscarded:\n{@discards.join("")}") }
-  if not gone.is_empty() { body.add("\nJudged as part of the piles above:\n{gone}") }
+  if not gone.is_empty() { body.add("\nSplit or merged:\n{gone}") }
   piles = @piles.size.with_noun("pile", "piles")
   "Passing at the end of {time.Date.from_day_number(@last_day)}: {passing} of {piles}\n{body}"
 }
@@ -377,6 +377,16 @@ test "random sites agree with the model" (seed: u64) { _ = expect_agreement(rand
 
 test "random sites that material leaves agree with the model" (seed: u64) {
   _ = expect_agreement(random_site(seed, has_departures: true))
+}
+
+test "nothing reads as a verdict once all of a site's material is discarded" (seed: u64) {
+  var model = random_site(seed)
+  for name in model.piles.keys() { model.discard(model.last_day, name) }
+  (summary, some(rest)) = write(check(model.log)).cut('\n') else panic("there's a first line")
+  expect summary.ends_with(": 0 of 0 piles")
+  for word in ["judge", "pass", "fail", "qualif", "above"] {
+    expect not rest.lower_ascii().contains(word)
+  }
 }
 
 type SiteDay = Int where 0 <= it <= 45  // No random site's log gets as far as the last of these.
