@@ -40,6 +40,8 @@ None.
     9 straight after its opening `#`.
 18. No verdict is ever given on a log with a zero byte, even in a comment.
 19. No verdict is ever given on a log that has `and` or `into` as a pile's name or a load number.
+20. Piles that were split or merged away are listed under `Split or merged:`, and never called
+    judged.
 
 ## Other rules
 - The two lost line endings that rule 10 misses stay as README.md's limits. The owner has settled

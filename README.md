@@ -40,7 +40,7 @@ shipping day. Shipping a failing pile isn't a mistake in the log. But until that
 the report's second line names it, as in `Shipped without passing: T2, T5`.
 
 The report's first line counts only standing piles. After the piles, it lists what has left, in the
-order of leaving. Discards get no verdict.
+order of leaving. Discards get no verdict, and nor do the piles under `Split or merged:` at the end.
 
     Shipped:
       T1: FAIL, A on 2026-06-01, recalled into C on 2026-06-03

@@ -17,7 +17,7 @@ Blend: FAIL
     falls short: only 4 of 15 days in its longest run, 2026-05-17 to 2026-05-20
       now: 4 days above 55 °C since 2026-05-17, with 1 turning
 
-Judged as part of the piles above:
+Split or merged:
   North: split into East, West on 2026-05-17
   West: merged into Blend on 2026-05-17
   Fresh: merged into Blend on 2026-05-17

@@ -300,7 +300,7 @@ test "a load that had passed is listed, whatever its last day and its name bring
     Discarded:
       B on 2026-05-17
 
-    Judged as part of the piles above:
+    Split or merged:
       A: split into B, C on 2026-05-16
 
     """
@@ -327,7 +327,7 @@ test "loads that leave on their fifteenth day fail, and are named in order" with
       T9: FAIL, D on 2026-05-15
       T1: FAIL, B on 2026-05-15
 
-    Judged as part of the piles above:
+    Split or merged:
       A: split into B, C, D on 2026-05-15
 
     """
@@ -418,7 +418,7 @@ test "every discard is listed, even if no pile is left" with scenarios {
       B on 2026-05-02
       C on 2026-05-03
 
-    Judged as part of the piles above:
+    Split or merged:
       A: split into B, C on 2026-05-01
 
     """
@@ -628,7 +628,7 @@ test "a load is away until its recall, and the report has its last entry's date"
     Shipped:
       T1: FAIL, B on 2026-05-02
 
-    Judged as part of the piles above:
+    Split or merged:
       A: split into B, C on 2026-05-02
 
     """
@@ -657,7 +657,7 @@ test "piles that have since been discarded are still standing" with scenarios {
     Shipped:
       T1: FAIL, B on 2026-05-02, recalled into D on 2026-05-05
 
-    Judged as part of the piles above:
+    Split or merged:
       A: split into B, C on 2026-05-02
 
     """
@@ -684,7 +684,7 @@ test "the last --as-of counts, and a late enough date gives the usual report" wi
       C on 2026-05-06
       D on 2026-05-06
 
-    Judged as part of the piles above:
+    Split or merged:
       A: split into B, C on 2026-05-02
 
     """

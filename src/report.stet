@@ -89,7 +89,7 @@ pub fn write(survey: Survey) -> Text {
   failures = loads.failures(survey.loads)
   alert = if failures.is_empty() { "" } else { "Shipped without passing: {failures.join(", ")}\n" }
   departures = describe_departures(survey)
-  footer = titled("Judged as part of the piles above", gone)
+  footer = titled("Split or merged", gone)
   proof departures_stay_listed(
     summary.bytes + alert.bytes + piles.bytes,
     departures,
