@@ -108,6 +108,16 @@ test "each piece of a split has the whole history, and then one of its own" with
   })
 }
 
+test "both of the first line's counts have commas" with scenarios {
+  pieces = List.filled_by(1100, n => "P{n}")
+  var log = finished_pile() + "2026-05-16 split A into {pieces.join(" ")}\n"
+  for n in 0..100 { log.add("2026-05-16 start F{n}\n") }
+  with_tool(() => {
+    expect run_command("-", input: log).stdout.lines()[0]
+      == "Passing at the end of 2026-05-16: 1,100 of 1,200 piles"
+  })
+}
+
 test "a cold reading spoils its day, wherever it is on its line" with scenarios {
   readings = each("55 60 61 62", "60 55 61 62", "60 61 55 62", "60 61 62 55")
   log = hot_pile(14, [1, 2, 3, 4, 5]) + "2026-05-15 temp A {readings}"
