@@ -325,8 +325,8 @@ fn Model.report(self, survey: Survey) -> Text {
   for load in @shipments { body.add(load.report_line()) }
   if not @discards.is_empty() { body.add("\nDiscarded:\n{@discards.join("")}") }
   if not gone.is_empty() { body.add("\nSplit or merged:\n{gone}") }
-  piles = @piles.size.with_noun("pile", "piles")
-  "Passing at the end of {time.Date.from_day_number(@last_day)}: {passing} of {piles}\n{body}"
+  counts = "{passing.with_commas()} of {@piles.size.with_noun("pile", "piles")}"
+  "Passing at the end of {time.Date.from_day_number(@last_day)}: {counts}\n{body}"
 }
 
 // The model knows nothing of the entries after the load left, apart from its recall.
@@ -386,6 +386,30 @@ test "nothing reads as a verdict once all of a site's material is discarded" (se
   expect summary.ends_with(": 0 of 0 piles")
   for word in ["judge", "pass", "fail", "qualif", "above"] {
     expect not rest.lower_ascii().contains(word)
+  }
+}
+
+// Random sites are too small for this. Here every number that a report can count to is `count`.
+test "every count has commas between its thousands, and no line number does" {
+  (count, written) = each((999, "999"), (1000, "1,000"), (2345, "2,345"))
+  var finished = Model {}, hot = Model {}
+  finished.start(0, "A")
+  for day in 0..15 {
+    finished.measure(day, "A", [60])
+    finished.turn(day, "A")
+  }
+
+  finished.split(14, "A", List.filled_by(count, n => "P{n}"))
+  expect write(check(finished.log)).lines()[0].ends_with(": {written} of {written} piles")
+
+  hot.start(0, "A")
+  for day in 0..count { hot.measure(day, "A", [60]) }
+  hot.start(count - 1, "B")
+  hot.measure(count - 1, "B", [60])
+  for _ in 0..count { hot.turn(count - 1, "B") }
+  report = write(check(hot.log))
+  for part in ["now: {written} days", "with {written} turnings", "(line {count + 2})"] {
+    expect report.contains(part)
   }
 }
 
