@@ -42,6 +42,7 @@ None.
 19. No verdict is ever given on a log that has `and` or `into` as a pile's name or a load number.
 20. Piles that were split or merged away are listed under `Split or merged:`, and never called
     judged.
+21. The report's counts have commas between their thousands, and line numbers don't.
 
 ## Other rules
 - The two lost line endings that rule 10 misses stay as README.md's limits. The owner has settled

@@ -84,8 +84,8 @@ pub fn write(survey: Survey) -> Text {
     }
   }
 
-  summary =
-    "Passing at the end of {survey.date}: {passing} of {standing.with_noun("pile", "piles")}\n"
+  counts = "{passing.with_commas()} of {standing.with_noun("pile", "piles")}"
+  summary = "Passing at the end of {survey.date}: {counts}\n"
   failures = loads.failures(survey.loads)
   alert = if failures.is_empty() { "" } else { "Shipped without passing: {failures.join(", ")}\n" }
   departures = describe_departures(survey)
