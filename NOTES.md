@@ -33,7 +33,7 @@ None.
     them counts as having it. Rule 17 and those after it outrank this one.
 14. With `--as-of`, a pile passes if and only if every portion that was then in it had qualified by
     the end of that date.
-15. A certificate shows any recall, so `--as-of` with `--load` gets no verdict.
+15. A certificate shows any recall of its load, so `--as-of` with `--load` gets no verdict.
 16. Without `--as-of`, every log gets the report, certificates and exit codes that it got before
     that option was added. Rule 17 and those after it outrank this one too.
 17. No verdict is ever given on a log in which a comment follows an entry, and has a digit from 0 to
@@ -50,6 +50,8 @@ None.
 - A comment such as `# due 2026-06-01 ship early` is a mistake, even in an old log. The owner has
   settled that too.
 - A mistake after the `--as-of` date stops the report, as rule 6 says. The owner has settled that.
+- The points in REVIEWS.md that rules 17 to 20 don't answer stay as the program behaves, and
+  README.md gives them as limits. The owner has settled those too.
 - The period is exactly fifteen days, with five turnings inside it. A longer hot run whose turnings
   are spread more widely falls short.
 - A pass lasts after the pile cools, so merging finished piles passes at once.

@@ -128,6 +128,14 @@ Each of these gives exit code 2 and no report:
 
 [NOTES.md](NOTES.md) has the finer rules, and any question that's still open.
 
+## Other limits
+
+- A log that's cut short, or whose last entries are dated too late, can give a false pass.
+- Names that only look alike are different names.
+- A certificate shows only its own load's recall. As in the report, it lists every period, and a
+  reason may be true of just one rejoined piece.
+- Years of daily mixing in one log can take minutes, or gigabytes.
+
 ## What's proved, and what's tested
 
 The proofs run from the lines that are read to the exit code, and hold for a log of any size. A
