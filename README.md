@@ -146,7 +146,9 @@ each have a reading and none at or below 55 °C, with at least five turnings ins
 - Exit code 0 or 1 is given only once every line has been read, and every entry applied in order.
 - A log with a mistake never gets either code, even if the mistake is after the `--as-of` date. That
   covers a line that can't be parsed, a reading above 100, a line that holds a second entry by the
-  rule above, and an entry that's refused. That no report is printed either is only tested.
+  rule above, a comment after an entry with a digit straight after its opening `#`, a zero byte, a
+  pile or a load that's called `into` or `and`, and an entry that's refused. That no report or
+  certificate is printed either is only tested.
 - An entry has all the words of its line, up to any comment: every reading, every piece of a split
   and every pile in a merge. Only a line that's blank or all comment gives no entry.
 - A well-formed entry is refused exactly when its date goes back, a pile that it needs isn't
@@ -195,16 +197,16 @@ preconditions are checked at run time where the compiler can't prove them, and a
 the program with code 101.
 
 **Only tested**
-- That a well-formed line is accepted, that a misleading name isn't, and the wording and line
-  numbers of mistakes and warnings.
+- That a well-formed line is accepted, that a name with a control or invisible character isn't, and
+  the wording and line numbers of mistakes and warnings.
 - Which turnings get a warning, and that none after the `--as-of` date does.
 - That no other kind of line break or space can hide an entry, or change what one says.
 - That a period is the portion's earliest, and the reasons for falling short.
 - The rest of the report and the certificate: the certificate's load number, the other dates and
   names, the `Material started as` lines, the recalls, the line of loads that were shipped without
-  passing, the counts, the order, and that they have no other lines.
+  passing, the counts, the titles, the order, and that they have no other lines.
 - That a log without `ship`, `discard` or `recall` gets the report that it got before they were
-  added.
+  added, apart from the exceptions in NOTES.md.
 - That `--as-of` prints, word for word, what the log prints when it's trimmed by hand.
 - The command line, that the log, the load and the date are the ones that it names, and which of
   codes 2 and 3 is given.
