@@ -82,6 +82,8 @@ None.
   number.
 - A comment begins at a word that begins with `#`. The log is UTF-8, with LF or CR LF line ends.
   Any other line break, such as CR, a form feed or U+2028, is a mistake, even in a comment.
+- A line that breaks both rule 10 and rule 17, as `temp A 60 #2026-05-15 temp A 40` does, is said to
+  hold a second entry, since a space after the `#` wouldn't mend it.
 - If `--load` or `--as-of` is given more than once, only the last one counts. An earlier `--as-of`
   needn't even be a date.
 - With `--as-of`, the whole report is as of the last entry that counts, and so are its `now:` lines.
