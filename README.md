@@ -72,7 +72,7 @@ shipped or discarded is still standing, and a load that has since been recalled 
 
 The first line gives the date of the last entry that counts, which is earlier than the one that you
 asked for if nothing was logged that day. A date on or after the log's last day gives the usual
-report. If `--as-of` is given more than once, the last one counts.
+report.
 
 Each of these gives exit code 2 and no report:
 - A date before the log's first entry, or a value that isn't a real date written as in the log.
@@ -109,9 +109,12 @@ Each of these gives exit code 2 and no report:
 - A load can be recalled once, under a free name. It keeps its whole history, in which the shipping
   day counts like any other. A day without a reading breaks its run as usual.
 - Standing piles are judged at the end of the log's last day, unless you give `--as-of`. A portion
-  that has qualified stays qualified.
-- The program never looks at the clock. A day counts once it's logged, so **run the check after the
-  day's last reading.**
+  that has qualified stays qualified as it cools, so a merge of finished piles passes at once.
+- The period is exactly fifteen days, so a longer hot run whose turnings are spread more widely
+  falls short.
+- The program never looks at the clock, so one log always gives one report, even if it's dated in
+  the future. A day counts once it's logged, so **run the check after the day's last reading.**
+- A comment begins at a word that begins with `#`.
 - A comment that follows an entry can't have a digit from 0 to 9 straight after its opening `#`. So
   `temp A 60 #2 40` is a mistake, while `# 2 probes`, `#note` and `# probe #2` are comments. The
   rule has a limit: in `60 # 2 40`, the 40 isn't read.
@@ -131,6 +134,7 @@ Each of these gives exit code 2 and no report:
 ## Other limits
 
 - A log that's cut short, or whose last entries are dated too late, can give a false pass.
+- The report lists every period that's found for every batch in a pile, however long that makes it.
 - Names that only look alike are different names.
 - A certificate shows only its own load's recall. As in the report, it lists every period, and a
   reason may be true of just one rejoined piece.
@@ -205,8 +209,6 @@ the program with code 101.
 - The rest of the report and the certificate: the certificate's load number, the other dates and
   names, the `Material started as` lines, the recalls, the line of loads that were shipped without
   passing, the counts, the titles, the order, and that they have no other lines.
-- That a log without `ship`, `discard` or `recall` gets the report that it got before they were
-  added, apart from the exceptions in NOTES.md.
 - That `--as-of` prints, word for word, what the log prints when it's trimmed by hand.
 - The command line, that the log, the load and the date are the ones that it names, and which of
   codes 2 and 3 is given.
