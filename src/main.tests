@@ -4,8 +4,17 @@ import server/scenarios { CommandResult, run_command, start_command }
 const example_log: Str = embed "../examples/site.log"
 const example_report: Str = embed "../examples/site.report"
 
-fn with_tool(scene: fn()) {
-  scenarios.run(main, autostart: false, files: [("site.log", example_log)], scene)
+// Runs the scene on a machine that has the tool, and one file, site.log.
+fn with_tool(site_log: Str = example_log, scene: fn()) {
+  scenarios.run(main, autostart: false, files: [("site.log", site_log)], scene)
+}
+
+// Expects exit code 2, this message alone, and no report or certificate.
+fn expect_refused(arguments: Str, log: [u8], message: Str) {
+  with_tool(() => {
+    expect run_command(arguments, input: log)
+      == CommandResult { exit_code: 2, stderr: "windrow: {message}\n" }
+  })
 }
 
 // A log of pile A, which is at 60 °C on the first `days` days of May.
@@ -18,6 +27,14 @@ fn hot_pile(days: Int, turned_on: [Int]) -> Text {
 
   log
 }
+
+const five_turning_days: List<Int> = [1, 4, 7, 10, 13]
+
+// Pile A qualifies at the end of 2026-05-15. The log has 21 lines.
+fn finished_pile() -> Text { hot_pile(15, five_turning_days) }
+
+// Pile A needs only a hot day on 2026-05-15. The log has 20 lines.
+fn pile_one_day_short() -> Text { hot_pile(14, five_turning_days) }
 
 test "the example's report, from a file or from standard input" with scenarios {
   with_tool(() => {
@@ -55,7 +72,7 @@ test "a long run whose turnings are too far apart falls short" with scenarios {
 }
 
 test "a piece that missed a reading is reported as part of its batch" with scenarios {
-  log = hot_pile(14, [1, 2, 3, 4, 5]) + """
+  log = pile_one_day_short() + """
     2026-05-14 split A into A B
     2026-05-15 temp A 60
     2026-05-16 merge A B into A
@@ -79,7 +96,7 @@ fn verdicts(report: Str) -> List<Text> {
 
 test "fresh material holds back a merge, wherever it's named" with scenarios {
   piles = each("Fresh A B C", "A Fresh B C", "A B Fresh C", "A B C Fresh")
-  log = hot_pile(15, [1, 2, 3, 4, 5]) + """
+  log = finished_pile() + """
     2026-05-15 split A into A B
     2026-05-15 split A into A C
     2026-05-15 start Fresh
@@ -95,7 +112,7 @@ test "fresh material holds back a merge, wherever it's named" with scenarios {
 test "each piece of a split has the whole history, and then one of its own" with scenarios {
   pieces = ["B", "C", "D", "E"]
   cold = pieces[each(0..4)]
-  var log = hot_pile(14, [1, 2, 3, 4, 5]) + "2026-05-14 split A into B C D E\n"
+  var log = pile_one_day_short() + "2026-05-14 split A into B C D E\n"
   for piece in pieces {
     log.add("2026-05-15 temp {piece} {if piece == cold { 55 } else { 60 }}\n")
   }
@@ -120,7 +137,7 @@ test "both of the first line's counts have commas" with scenarios {
 
 test "a cold reading spoils its day, wherever it is on its line" with scenarios {
   readings = each("55 60 61 62", "60 55 61 62", "60 61 55 62", "60 61 62 55")
-  log = hot_pile(14, [1, 2, 3, 4, 5]) + "2026-05-15 temp A {readings}"
+  log = pile_one_day_short() + "2026-05-15 temp A {readings}"
   with_tool(() => {
     outcome = run_command("-", input: log)
     expect outcome.exit_code == 1 and outcome.stdout.contains("broken by 55 °C on 2026-05-15")
@@ -141,15 +158,12 @@ test "a pile that was never hot says so" with scenarios {
 
 test "an impossible reading doesn't complete a pass" with scenarios {
   (readings, impossible) = each(("999", "999"), ("120", "120"), ("60 100.01 61", "100.01"))
-  log = hot_pile(14, [1, 4, 7, 10, 13]) + "2026-05-15 temp A {readings}\n"
-  message = "windrow: line 21: a reading can't be above 100 °C, but found '{impossible}'\n"
-  with_tool(() => {
-    expect run_command("-", input: log) == CommandResult { exit_code: 2, stderr: message }
-  })
+  log = pile_one_day_short() + "2026-05-15 temp A {readings}\n"
+  expect_refused("-", log, "line 21: a reading can't be above 100 °C, but found '{impossible}'")
 }
 
 test "a reading of exactly 100 is hot, and a higher one can be struck out" with scenarios {
-  log = hot_pile(14, [1, 4, 7, 10, 13]) + """
+  log = pile_one_day_short() + """
     # 2026-05-15 temp A 999
       ##2026-05-15 temp A 120
     2026-05-15 temp A 100
@@ -211,30 +225,23 @@ test "just the turnings that repeat a date and a name get a warning" (steps: Ste
 }
 
 test "a log that can't be used gets no verdict" with scenarios {
-  with_tool(() => {
-    expect run_command("-", input: hot_pile(15, [1, 2, 3, 4, 5]) + "\n2026-05-15 temp a 40")
-      == CommandResult { exit_code: 2, stderr: "windrow: line 23: pile a hasn't been started\n" }
-    expect run_command("-", input: "# nothing yet\n")
-      == CommandResult { exit_code: 2, stderr: "windrow: the log has no piles\n" }
-    expect run_command("x")
-      == CommandResult { exit_code: 2, stderr: "windrow: \"x\": no such file or folder\n" }
-  })
+  expect_refused(
+    "-",
+    finished_pile() + "\n2026-05-15 temp a 40",
+    "line 23: pile a hasn't been started",
+  )
+  expect_refused("-", "# nothing yet\n", "the log has no piles")
+  expect_refused("x", "", "\"x\": no such file or folder")
 }
 
 test "a line that can't be read is never skipped" with scenarios {
-  log = hot_pile(15, [1, 2, 3, 4, 5]) + "2026-05-15 temp A 4O\n2026-05-15 temp A 60\n"
-  message = "windrow: line 22: expected degrees Celsius such as 61.5, but found '4O'\n"
-  with_tool(() => {
-    expect run_command("-", input: log) == CommandResult { exit_code: 2, stderr: message }
-  })
+  log = finished_pile() + "2026-05-15 temp A 4O\n2026-05-15 temp A 60\n"
+  expect_refused("-", log, "line 22: expected degrees Celsius such as 61.5, but found '4O'")
 }
 
 test "a comment doesn't hide the line after a line separator" with scenarios {
-  log = hot_pile(15, [1, 2, 3, 4, 5]) + "# After the rain:\u{2028}2026-05-15 temp A 40\n"
-  message = "windrow: line 22: lines have to end with LF or CR LF, not U+2028\n"
-  with_tool(() => {
-    expect run_command("-", input: log) == CommandResult { exit_code: 2, stderr: message }
-  })
+  log = finished_pile() + "# After the rain:\u{2028}2026-05-15 temp A 40\n"
+  expect_refused("-", log, "line 22: lines have to end with LF or CR LF, not U+2028")
 }
 
 test "a lost line ending doesn't hide an entry" with scenarios {
@@ -243,11 +250,8 @@ test "a lost line ending doesn't hide an entry" with scenarios {
     "2026-05-15 temp A 60 # morning2026-05-15 temp A 40",
     "# 2026-05-15 temp A 999 2026-05-15 temp A 40",
   )
-  log = hot_pile(15, [1, 4, 7, 10, 13]) + "{joined}\n"
-  message = "windrow: line 22: this line seems to hold a second entry\n"
-  with_tool(() => {
-    expect run_command("-", input: log) == CommandResult { exit_code: 2, stderr: message }
-  })
+  log = finished_pile() + "{joined}\n"
+  expect_refused("-", log, "line 22: this line seems to hold a second entry")
 }
 
 test "a date can be a pile's name, or be in a comment" with scenarios {
@@ -270,23 +274,14 @@ test "a date can be a pile's name, or be in a comment" with scenarios {
 }
 
 test "a no-break space before a comment doesn't turn its words into piles" with scenarios {
-  log = hot_pile(15, [1, 2, 3, 4, 5]) + "2026-05-15 split A into B C\u{a0}# sold on\n"
-  message = "windrow: line 22: the name 'C\u{a0}#' has U+00A0 in it, which can't be seen\n"
-  with_tool(() => {
-    expect run_command("-", input: log) == CommandResult { exit_code: 2, stderr: message }
-  })
+  log = finished_pile() + "2026-05-15 split A into B C\u{a0}# sold on\n"
+  expect_refused("-", log, "line 22: the name 'C\u{a0}#' has U+00A0 in it, which can't be seen")
 }
 
 test "an invisible character doesn't give one name both PASS and FAIL" with scenarios {
-  log = hot_pile(15, [1, 2, 3, 4, 5]) + "2026-05-15 start A\u{200b}\n"
-  message = "windrow: line 22: the name 'A\u{200b}' has U+200B in it, which can't be seen\n"
-  with_tool(() => {
-    expect run_command("-", input: log) == CommandResult { exit_code: 2, stderr: message }
-  })
+  log = finished_pile() + "2026-05-15 start A\u{200b}\n"
+  expect_refused("-", log, "line 22: the name 'A\u{200b}' has U+200B in it, which can't be seen")
 }
-
-// Its fifteenth day is 2026-05-15, and its log has 21 lines.
-fn finished_pile() -> Text { hot_pile(15, [1, 4, 7, 10, 13]) }
 
 test "a load that had passed is listed, whatever its last day and its name bring" with scenarios {
   log = finished_pile() + """
@@ -347,7 +342,7 @@ test "loads that leave on their fifteenth day fail, and are named in order" with
 }
 
 test "a recall doesn't wipe out a cold reading on the shipping day" with scenarios {
-  log = hot_pile(14, [1, 4, 7, 10, 13]) + """
+  log = pile_one_day_short() + """
     2026-05-15 temp A 50
     2026-05-15 ship A as T1
     2026-05-15 recall T1 into R
@@ -392,7 +387,7 @@ test "the shipping day can complete a recalled pile's period, but not the load's
 }
 
 test "a day away from the site breaks a recalled pile's run" with scenarios {
-  log = hot_pile(14, [1, 4, 7, 10, 13]) + """
+  log = pile_one_day_short() + """
     2026-05-14 ship A as T1
     2026-05-16 recall T1 into A
     2026-05-16 temp A 60
@@ -562,10 +557,11 @@ test "reasons that differ only in their now: lines are certified once" with scen
 
 test "a load that the log never ships gets no certificate" with scenarios {
   number = each("T2", "t1", "A")
-  with_tool(() => {
-    expect run_command("--load {number} -", input: finished_pile() + "2026-05-16 ship A as T1")
-      == CommandResult { exit_code: 2, stderr: "windrow: the log has no load {number}\n" }
-  })
+  expect_refused(
+    "--load {number} -",
+    finished_pile() + "2026-05-16 ship A as T1",
+    "the log has no load {number}",
+  )
 }
 
 test "a mistake after the load has left still means no certificate" with scenarios {
@@ -574,10 +570,7 @@ test "a mistake after the load has left still means no certificate" with scenari
     2026-05-17 recall T1 into A
     2026-05-18 ship A as T1
     """
-  message = "windrow: line 24: load T1 was already shipped on 2026-05-16\n"
-  with_tool(() => {
-    expect run_command("--load T1 -", input: log) == CommandResult { exit_code: 2, stderr: message }
-  })
+  expect_refused("--load T1 -", log, "line 24: load T1 was already shipped on 2026-05-16")
 }
 
 // Pile A qualifies with the last entry of 2026-05-15, and is mixed with fresh material the next
@@ -723,30 +716,22 @@ test "a mistake after the date still means no report" with scenarios {
     ("2026-05-17 turn B", "pile B hasn't been started"),
   )
   log = finished_pile() + "2026-05-16 temp A 60\n{line}\n"
-  with_tool(() => {
-    expect run_command("--as-of 2026-05-15 -", input: log)
-      == CommandResult { exit_code: 2, stderr: "windrow: line 23: {message}\n" }
-  })
+  expect_refused("--as-of 2026-05-15 -", log, "line 23: {message}")
 }
 
-// Pile A passes on 2026-05-15, and part of it then leaves as T1. The line comes after all of that,
-// and has to be refused whatever the options.
-fn expect_refused(line: Str, message: Str) {
-  log = finished_pile() + "2026-05-16 split A into A Sold\n2026-05-16 ship Sold as T1\n{line}\n"
-  with_tool(() => {
-    for arguments in ["-", "--as-of 2026-05-15 -", "--load T1 -"] {
-      expect run_command(arguments, input: log)
-        == CommandResult { exit_code: 2, stderr: "windrow: line 24: {message}\n" }
-    }
-  })
+// Pile A passes on 2026-05-15, and part of it then leaves as T1. The log has 23 lines.
+fn partly_sold_pile() -> Text {
+  finished_pile() + "2026-05-16 split A into A Sold\n2026-05-16 ship Sold as T1\n"
 }
+
+// The command's three uses, each of which would pass on `partly_sold_pile`.
+const all_uses: List<Text> = ["-", "--as-of 2026-05-15 -", "--load T1 -"]
 
 test "a number after # doesn't hide a reading or a piece" with scenarios {
   (event, word) = each(("temp A 60 #2 40", "#2"), ("split A into A B #3", "#3"))
-  expect_refused(
-    "2026-05-16 {event}",
-    "'{word}' could be part of the entry: put a space after # for a comment",
-  )
+  log = partly_sold_pile() + "2026-05-16 {event}\n"
+  message = "line 24: '{word}' could be part of the entry: put a space after # for a comment"
+  for arguments in all_uses { expect_refused(arguments, log, message) }
 }
 
 test "a comment can still hold a number" with scenarios {
@@ -766,7 +751,8 @@ const zero_byte = "this line has a zero byte, so the log is damaged or isn't UTF
 
 test "zeros from one comment to the next don't hide a cold reading" with scenarios {
   lost = " round\n2026-05-15 temp A 40\n# evening"
-  expect_refused("# morning{"\u{0}".repeat(lost.size)} round", zero_byte)
+  log = partly_sold_pile() + "# morning{"\u{0}".repeat(lost.size)} round\n"
+  for arguments in all_uses { expect_refused(arguments, log, "line 24: {zero_byte}") }
 }
 
 test "a log gets no verdict once any stretch of it is zeros" (at: u8, more: u8) with scenarios {
@@ -777,43 +763,39 @@ test "a log gets no verdict once any stretch of it is zeros" (at: u8, more: u8) 
   last = first + Int(more) % (log.size - first)
   log[first..last + 1].fill(0)
   line_number = 1 + log[..first].count(byte => byte == '\n')
-  with_tool(() => {
-    expect run_command("-", input: intact).exit_code == 1
-    expect run_command("-", input: log)
-      == CommandResult { exit_code: 2, stderr: "windrow: line {line_number}: {zero_byte}\n" }
-  })
+  with_tool(() => { expect run_command("-", input: intact).exit_code == 1 })
+  expect_refused("-", log, "line {line_number}: {zero_byte}")
 }
 
 test "the word 'and' doesn't become a pile or a load" with scenarios {
   (event, named) = each(("split A into B and C", "pile"), ("ship A as and", "load"))
-  expect_refused("2026-05-16 {event}", "'and' can't be the name of a {named}")
+  log = partly_sold_pile() + "2026-05-16 {event}\n"
+  message = "line 24: 'and' can't be the name of a {named}"
+  for arguments in all_uses { expect_refused(arguments, log, message) }
 }
 
 test "a date before the first entry gets no report" with scenarios {
   (log, date) =
     each((recall_log, "2026-04-30"), (recall_log, "0000-01-01"), ("# nothing yet\n", "2026-04-30"))
-  with_tool(() => {
-    expect run_command("--as-of {date} -", input: log)
-      == CommandResult { exit_code: 2, stderr: "windrow: the log has no piles by {date}\n" }
-  })
+  expect_refused("--as-of {date} -", log, "the log has no piles by {date}")
 }
 
 test "--as-of takes only a real date, written as in the log" with scenarios {
   value = each("2026-06-31", "2026-02-29", "2026-5-4", "20260504", "2026-05-04T12:00", "today", "")
-  message = "windrow: --as-of needs a date such as 2026-05-01, but found '{value}'\n"
-  with_tool(() => {
-    expect run_command("--as-of 2026-05-04 --as-of={value} -", input: recall_log)
-      == CommandResult { exit_code: 2, stderr: message }
-  })
+  expect_refused(
+    "--as-of 2026-05-04 --as-of={value} -",
+    recall_log,
+    "--as-of needs a date such as 2026-05-01, but found '{value}'",
+  )
 }
 
 test "--as-of can't hide a recall from a certificate" with scenarios {
   options = each("--as-of 2026-05-04 --load T1", "--load T1 --as-of 2026-12-31")
-  message = "windrow: --as-of can't be used with --load, which has to show any recall\n"
-  with_tool(() => {
-    expect run_command("{options} -", input: recall_log)
-      == CommandResult { exit_code: 2, stderr: message }
-  })
+  expect_refused(
+    "{options} -",
+    recall_log,
+    "--as-of can't be used with --load, which has to show any recall",
+  )
 }
 
 test "a command line that can't be used gets no verdict" with scenarios {
@@ -845,7 +827,7 @@ test "a report that's lost isn't taken for a verdict" with scenarios {
 
 test "a certificate that's lost isn't taken for a verdict" with scenarios {
   log = finished_pile() + "2026-05-16 ship A as T1"
-  scenarios.run(main, autostart: false, files: [("site.log", log)], () => {
+  with_tool(log, () => {
     process = start_command("--load T1 site.log")
     process.close_output()
     expect process.wait_for_exit(1m) == 3
