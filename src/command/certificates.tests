@@ -97,3 +97,22 @@ test "reasons that differ only in their now: lines are certified once" with scen
       == CommandResult { exit_code: 1, stdout: certificate }
   })
 }
+
+test "the last --load counts" with scenarios {
+  log = finished_pile() + """
+    2026-05-15 split A into B C
+    2026-05-15 ship B as T1
+    2026-05-16 ship C as T2
+    """
+  certificate = """
+    Load T2 left on 2026-05-16 (line 24)
+
+    C: PASS
+      Material started as A on 2026-05-01 (line 1)
+        qualified 2026-05-01 to 2026-05-15
+
+    """
+  with_tool(() => {
+    expect run_command("--load T1 --load T2 -", input: log) == CommandResult { stdout: certificate }
+  })
+}

@@ -18,15 +18,20 @@ pub fn expect_refused(arguments: Str, log: [u8], message: Str) {
   })
 }
 
-// A log of pile A, which is at 60 °C on the first `days` days of May.
-pub fn hot_pile(days: Int, turned_on: [Int]) -> Text {
-  var log = "2026-05-01 start A\n"
-  for day in 1..=days {
+// The entries for pile A, which is at 60 °C from the `first` to the `last` of May.
+pub fn hot_days(first: Int, last: Int, turned_on: [Int]) -> Text {
+  var log = ""
+  for day in first..=last {
     log.add("2026-05-{day.zero_pad(2)} temp A 60\n")
     if turned_on.has(day) { log.add("2026-05-{day.zero_pad(2)} turn A\n") }
   }
 
   log
+}
+
+// A log of pile A, which is at 60 °C on the first `days` days of May.
+pub fn hot_pile(days: Int, turned_on: [Int]) -> Text {
+  "2026-05-01 start A\n" + hot_days(1, days, turned_on)
 }
 
 const five_turning_days: List<Int> = [1, 4, 7, 10, 13]

@@ -1,6 +1,8 @@
 // The verdicts and reasons that the report gives for standing piles.
 import server/scenarios { CommandResult, run_command }
-import ./helpers { finished_pile, hot_pile, passing_report, pile_one_day_short, with_tool }
+import ./helpers {
+  finished_pile, hot_days, hot_pile, passing_report, pile_one_day_short, with_tool,
+}
 
 test "it exits with 0 if every pile passes" with scenarios {
   with_tool(() => {
@@ -10,13 +12,18 @@ test "it exits with 0 if every pile passes" with scenarios {
 }
 
 test "a long run whose turnings are too far apart falls short" with scenarios {
-  reason = """
+  report = """
+    Passing at the end of 2026-05-20: 0 of 1 pile
+
+    A: FAIL
+      Material started as A on 2026-05-01 (line 1)
         falls short: only 4 of 5 turnings in its best 15 days, 2026-05-04 to 2026-05-18
           now: 20 days above 55 °C since 2026-05-01, with 3 turnings in the last 15
 
     """
   with_tool(() => {
-    expect run_command("-", input: hot_pile(20, [1, 4, 8, 12, 16])).stdout.ends_with(reason)
+    expect run_command("-", input: hot_pile(20, [1, 4, 8, 12, 16]))
+      == CommandResult { exit_code: 1, stdout: report }
   })
 }
 
@@ -84,6 +91,37 @@ test "a comment can still hold a number" with scenarios {
   })
 }
 
+test "an exported log is read exactly, with its leap day and its names' case" with scenarios {
+  log = """
+    2028-02-28 start Öst
+    2028-02-28 temp Öst 6.1e1
+    2028-02-29 temp Öst 57
+    2028-03-01 temp Öst 56
+    2028-03-01 turn Öst
+    2028-03-01 start öst
+    2028-03-01 temp öst -2.50
+
+    """
+  report = """
+    Passing at the end of 2028-03-01: 0 of 2 piles
+
+    Öst: FAIL
+      Material started as Öst on 2028-02-28 (line 1)
+        falls short: only 3 of 15 days in its longest run, 2028-02-28 to 2028-03-01
+          now: 3 days above 55 °C since 2028-02-28, with 1 turning
+
+    öst: FAIL
+      Material started as öst on 2028-03-01 (line 6)
+        falls short: no day stayed above 55 °C
+          now: no run, with -2.5 °C on 2028-03-01
+
+    """
+  with_tool(() => {
+    expect run_command("-", input: "\u{feff}" + log.replace("\n", "\r\n"))
+      == CommandResult { exit_code: 1, stdout: report }
+  })
+}
+
 // The report's PASS and FAIL lines.
 fn verdicts(report: Str) -> List<Text> {
   report.lines().filter_map(line => {
@@ -121,6 +159,71 @@ test "a piece that missed a reading is reported as part of its batch" with scena
 
     """
   with_tool(() => { expect run_command("-", input: log).stdout.contains(reasons) })
+}
+
+test "a piece that went cold is reported with its first cold reading" with scenarios {
+  log = pile_one_day_short() + """
+    2026-05-15 split A into B C
+    2026-05-15 temp B 55.1
+    2026-05-15 temp C 61 55 40
+    2026-05-16 merge B C into D
+    2026-05-16 temp D 58
+    """
+  report = """
+    Passing at the end of 2026-05-16: 0 of 1 pile
+
+    D: FAIL
+      Material started as A on 2026-05-01 (line 1)
+        part qualified 2026-05-01 to 2026-05-15
+        part falls short: only 14 of 15 days in its longest run, 2026-05-01 to 2026-05-14
+          broken by 55 °C on 2026-05-15
+          now: 1 day above 55 °C since 2026-05-16, with 0 turnings
+
+    Split or merged:
+      A: split into B, C on 2026-05-15
+      B: merged into D on 2026-05-16
+      C: merged into D on 2026-05-16
+
+    """
+  with_tool(() => {
+    expect run_command("-", input: log) == CommandResult { exit_code: 1, stdout: report }
+  })
+}
+
+test "each batch in a merge has its own period, and they're listed oldest first" with scenarios {
+  var log = """
+    2026-05-01 start A
+    2026-05-01 temp A 60
+    2026-05-01 turn A
+    2026-05-02 temp A 60
+    2026-05-02 turn A
+    2026-05-03 start B
+    2026-05-03 temp A 60
+    2026-05-03 temp B 60
+    2026-05-04 start C
+    2026-05-04 merge C B A into A
+
+    """
+  log.add(hot_days(4, 18, [5, 8, 11, 16, 17]))
+  report = """
+    Passing at the end of 2026-05-18: 1 of 1 pile
+
+    A: PASS
+      Material started as A on 2026-05-01 (line 1)
+        qualified 2026-05-01 to 2026-05-15
+      Material started as B on 2026-05-03 (line 6)
+        qualified 2026-05-03 to 2026-05-17
+      Material started as C on 2026-05-04 (line 9)
+        qualified 2026-05-04 to 2026-05-18
+
+    Split or merged:
+      B: merged into A on 2026-05-04
+      C: merged into A on 2026-05-04
+
+    """
+  with_tool(() => {
+    expect run_command("-", input: log) == CommandResult { stdout: report }
+  })
 }
 
 test "fresh material holds back a merge, wherever it's named" with scenarios {

@@ -27,6 +27,11 @@ test "a line that can't be read is never skipped" with scenarios {
   expect_refused("-", log, "line 22: expected degrees Celsius such as 61.5, but found '4O'")
 }
 
+test "a reading for a pile that has been split is refused" with scenarios {
+  log = finished_pile() + "2026-05-16 split A into B C\n2026-05-16 temp A 40\n"
+  expect_refused("-", log, "line 23: pile A is gone: it was split into B, C on 2026-05-16")
+}
+
 test "an impossible reading doesn't complete a pass" with scenarios {
   (readings, impossible) = each(("999", "999"), ("120", "120"), ("60 100.01 61", "100.01"))
   log = pile_one_day_short() + "2026-05-15 temp A {readings}\n"
@@ -76,6 +81,7 @@ test "a lost line ending doesn't hide an entry" with scenarios {
   joined = each(
     "2026-05-15 split A into B C2026-05-15 start F",
     "2026-05-15 temp A 60 # morning2026-05-15 temp A 40",
+    "2026-05-15 temp A 60 #2026-05-15 temp A 40",
     "# 2026-05-15 temp A 999 2026-05-15 temp A 40",
   )
   log = finished_pile() + "{joined}\n"
@@ -126,20 +132,14 @@ test "a command line that can't be used gets no verdict" with scenarios {
 
 test "a load that the log never ships gets no certificate" with scenarios {
   number = each("T2", "t1", "A")
-  expect_refused(
-    "--load {number} -",
-    finished_pile() + "2026-05-16 ship A as T1",
-    "the log has no load {number}",
-  )
+  log = finished_pile() + "2026-05-16 ship A as T1"
+  expect_refused("--load {number} -", log, "the log has no load {number}")
 }
 
 test "--as-of takes only a real date, written as in the log" with scenarios {
   value = each("2026-06-31", "2026-02-29", "2026-5-4", "20260504", "2026-05-04T12:00", "today", "")
-  expect_refused(
-    "--as-of 2026-05-04 --as-of={value} -",
-    recall_log,
-    "--as-of needs a date such as 2026-05-01, but found '{value}'",
-  )
+  message = "--as-of needs a date such as 2026-05-01, but found '{value}'"
+  expect_refused("--as-of 2026-05-04 --as-of={value} -", recall_log, message)
 }
 
 test "a date before the first entry gets no report" with scenarios {
@@ -150,9 +150,6 @@ test "a date before the first entry gets no report" with scenarios {
 
 test "--as-of can't hide a recall from a certificate" with scenarios {
   options = each("--as-of 2026-05-04 --load T1", "--load T1 --as-of 2026-12-31")
-  expect_refused(
-    "{options} -",
-    recall_log,
-    "--as-of can't be used with --load, which has to show any recall",
-  )
+  message = "--as-of can't be used with --load, which has to show any recall"
+  expect_refused("{options} -", recall_log, message)
 }
