@@ -1,8 +1,9 @@
-// Lives through whole days: `h` is hot, `T` is hot and turned, and `c` is cold.
+import ./helpers { diary_day }
+
+// Lives through the diary's days, and ends each of them.
 fn Pile.live(edit self, diary: Str) {
   for letter in diary.bytes {
-    @observe(:reading(if letter == 'c' { 40 } else { 60 }))
-    if letter == 'T' { @observe(:turning) }
+    for observation in diary_day(letter) { @observe(observation) }
     @advance_to(@today + 1)
   }
 }

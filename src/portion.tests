@@ -1,11 +1,12 @@
-// Plays one day of a diary: `h` is hot, `T` is hot and turned, `c` is cold, `t` is turned with no
-// reading, and `.` is a day on which nothing was logged.
+import ./helpers { diary_day }
+
+// Plays one day of a diary, and doesn't end it. As in a real log, a portion hears nothing of a day
+// on which nothing was logged.
 fn Portion.play(edit self, day: Day, letter: u8) {
-  if letter == '.' { return }
-  if day > @today { @advance_to(day) }
-  if letter is 'h' | 'T' { @observe(:reading(60)) }
-  if letter == 'c' { @observe(:reading(55)) }
-  if letter is 'T' | 't' { @observe(:turning) }
+  for observation in diary_day(letter) {
+    if day > @today { @advance_to(day) }
+    @observe(observation)
+  }
 }
 
 // Returns the first day of the diary's first qualifying period. A diary begins on day 0.

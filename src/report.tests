@@ -2,10 +2,9 @@
 // diary of every route through the splits and merges, and tries every fifteen days in it.
 import random
 import server/scenarios { run_command }
-import ./entry
+import ./helpers { survey_of }
 import ./main
 import ./portion { Latest }
-import ./site { Site }
 
 // Days count from 1970-01-01, and `line` is the line that started the material.
 type Route { line: Int, readings: List<(Int, Int)> = [], turnings: List<Int> = [] }
@@ -227,15 +226,6 @@ fn random_site(seed: u64, has_departures: Bool = false, as_of: Int? = none) -> M
   model
 }
 
-fn check(log: [Text]) -> Survey {
-  var site = Site.new()
-  for index, line in log {
-    site.apply(entry.parse(line) else panic("no line is blank"), index + 1)
-  }
-
-  site.finish() else panic("there are lines")
-}
-
 // All that's reported is true of some route, and no route is left unaccounted for. Material
 // is fresh if it was started after the last day.
 fn expect_material(material: Material, routes: [Route], last_day: Int, is_fresh: Bool = false) {
@@ -349,7 +339,7 @@ fn expect_certificate(model: Model, load: Shipment, survey: Survey) {
 
 // Returns the verdicts of the piles that have more than one route.
 fn expect_agreement(model: Model) -> List<Bool> {
-  survey = check(model.log)
+  survey = survey_of(model.log)
   expect write(survey) == model.report(survey)
   expect survey.slots.count((_, slot) => slot is :standing(_)) == model.piles.size
   for load in model.shipments { expect_certificate(model, load, survey) }
@@ -382,7 +372,7 @@ test "random sites that material leaves agree with the model" (seed: u64) {
 test "nothing reads as a verdict once all of a site's material is discarded" (seed: u64) {
   var model = random_site(seed)
   for name in model.piles.keys() { model.discard(model.last_day, name) }
-  (summary, some(rest)) = write(check(model.log)).cut('\n') else panic("there's a first line")
+  (summary, some(rest)) = write(survey_of(model.log)).cut('\n') else panic("there's a first line")
   expect summary.ends_with(": 0 of 0 piles")
   for word in ["judge", "pass", "fail", "qualif", "above"] {
     expect not rest.lower_ascii().contains(word)
@@ -400,14 +390,14 @@ test "every count has commas between its thousands, and no line number does" {
   }
 
   finished.split(14, "A", List.filled_by(count, n => "P{n}"))
-  expect write(check(finished.log)).lines()[0].ends_with(": {written} of {written} piles")
+  expect write(survey_of(finished.log)).lines()[0].ends_with(": {written} of {written} piles")
 
   hot.start(0, "A")
   for day in 0..count { hot.measure(day, "A", [60]) }
   hot.start(count - 1, "B")
   hot.measure(count - 1, "B", [60])
   for _ in 0..count { hot.turn(count - 1, "B") }
-  report = write(check(hot.log))
+  report = write(survey_of(hot.log))
   for part in ["now: {written} days", "with {written} turnings", "(line {count + 2})"] {
     expect report.contains(part)
   }
@@ -423,7 +413,7 @@ test "--as-of gives what the model had on that evening" (seed: u64, day: SiteDay
 
   scenarios.run(main.main, autostart: false, () => {
     outcome = run_command("--as-of {time.Date.from_day_number(day)} -", input: log)
-    expect outcome.stdout == then.report(check(then.log))
+    expect outcome.stdout == then.report(survey_of(then.log))
     expect outcome.exit_code == if passes { 0 } else { 1 }
     expect outcome == run_command("-", input: then.log.join("\n"))
   })

@@ -1,22 +1,13 @@
-import ./entry as entries
-
-fn survey(lines: [Str]) -> Survey {
-  var site = Site.new()
-  for index, line in lines {
-    site.apply(entries.parse(line) else panic("no line is blank"), index + 1)
-  }
-
-  site.finish() else panic("there are lines")
-}
+import ./helpers { survey_of }
 
 fn mistake(lines: [Str]) -> Text {
-  _ = survey(lines) catch e { return e.message }
+  _ = survey_of(lines) catch e { return e.message }
   "no mistake"
 }
 
 // The batches in each standing pile.
 fn contents(lines: [Str]) -> List<Text> {
-  survey(lines).slots.filter_map((name, slot) => {
+  survey_of(lines).slots.filter_map((name, slot) => {
     if slot is :standing(pile) { "{name} {pile.batches.keys().sorted()}" } else { none }
   })
 }
@@ -110,7 +101,7 @@ test "dates can't go back" {
 }
 
 test "a log can span the whole calendar" {
-  expect not survey(["0000-01-01 start A", "9999-12-31 temp A 60"]).passes()
+  expect not survey_of(["0000-01-01 start A", "9999-12-31 temp A 60"]).passes()
 }
 
 expect Site.new().finish() is none
