@@ -6,8 +6,14 @@ import ./helpers { survey_of }
 import ./main
 import ./portion { Latest }
 
-// Days count from 1970-01-01, and `line` is the line that started the material.
-type Route { line: Int, readings: List<(Int, Int)> = [], turnings: List<Int> = [] }
+// Days count from 1970-01-01.
+fn date_of(day: Int) -> time.Date { time.Date.from_day_number(day) }
+
+// The entry that started a batch of fresh material.
+data Start { name: Text, day: Int, line: Int }
+
+// One way that a batch has gone through the splits and merges, with all that was logged on it.
+data Route { start: Start, readings: List<(Int, Int)> = [], turnings: List<Int> = [] }
 
 fn Route.is_hot(self, day: Int) -> Bool {
   readings = @readings.filter(((on, _)) => on == day)
@@ -34,6 +40,11 @@ fn Route.first_period(self, last_day: Int) -> Int? {
   none
 }
 
+// The verdict on a pile or a load that has these routes, at the end of `last_day`.
+fn all_have_periods(routes: [Route], last_day: Int) -> Bool {
+  routes.all(route => route.first_period(last_day) is not none)
+}
+
 fn Route.break_on(self, day: Int) -> Break? {
   if @is_hot(day) { return none }
   cold = @readings.first_where(((on, value)) => on == day and value <= 55)
@@ -47,7 +58,10 @@ fn Route.run_to(self, last: Int, limit: Int) -> Run {
   Run { first, last, turnings: @turnings_in(max(first, last - 14), last) }
 }
 
-fn Route.shortfall(self, last_day: Int) -> Shortfall {
+// Returns none if the route hasn't had a day yet, as when it's shipped on the day that it starts.
+fn Route.shortfall(self, last_day: Int) -> Shortfall? {
+  if @start.day > last_day { return none }
+
   var attempts = List<Attempt>()
   for last in 0..=last_day {
     if not @is_hot(last) { continue }
@@ -65,7 +79,7 @@ fn Route.shortfall(self, last_day: Int) -> Shortfall {
 }
 
 // A load keeps the routes that its pile had when it left.
-type Shipment {
+data Shipment {
   number: Text,
   name: Text,
   day: Int,
@@ -74,11 +88,12 @@ type Shipment {
   recall: Text? = none,
 }
 
-fn Shipment.passes(self) -> Bool {
-  @routes.all(route => route.first_period(@day - 1) is not none)
-}
+// The last day that has a say in the load's verdict.
+fn Shipment.last_day(self) -> Int { @day - 1 }
 
-type Model {
+fn Shipment.passes(self) -> Bool { all_have_periods(@routes, @last_day()) }
+
+data Model {
   piles: Map<Text, List<Route>> = Map(),
   fates: Map<Text, Text> = Map(),  // How each name came to an end, unless its pile left the site.
   shipments: List<Shipment> = [],
@@ -88,13 +103,13 @@ type Model {
 }
 
 fn Model.note(edit self, day: Int, event: Str) {
-  @log.push("{time.Date.from_day_number(day)} {event}")
+  @log.push("{date_of(day)} {event}")
   @last_day = day
 }
 
 fn Model.start(edit self, day: Int, name: Str) {
   @note(day, "start {name}")
-  @piles[name] = [Route { line: @log.size }]
+  @piles[name] = [Route { start: Start { name, day, line: @log.size } }]
 }
 
 fn Model.measure(edit self, day: Int, name: Str, values: [Int]) {
@@ -111,7 +126,7 @@ fn Model.split(edit self, day: Int, name: Str, pieces: [Text]) {
   @note(day, "split {name} into {pieces.join(" ")}")
   routes = @piles.swap_remove(name) else panic("it's standing")
   for piece in pieces { @piles[piece] = routes }
-  @fates[name] = "split into {pieces.join(", ")} on {time.Date.from_day_number(day)}"
+  @fates[name] = "split into {pieces.join(", ")} on {date_of(day)}"
 }
 
 fn Model.merge(edit self, day: Int, sources: [Text], merged: Str) {
@@ -122,9 +137,7 @@ fn Model.merge(edit self, day: Int, sources: [Text], merged: Str) {
   }
 
   @piles[merged] = routes
-  for name in sources {
-    @fates[name] = "merged into {merged} on {time.Date.from_day_number(day)}"
-  }
+  for name in sources { @fates[name] = "merged into {merged} on {date_of(day)}" }
 }
 
 fn Model.take_out(edit self, name: Str) -> List<Route> {
@@ -141,13 +154,23 @@ fn Model.ship(edit self, day: Int, name: Str, number: Str) {
 fn Model.discard(edit self, day: Int, name: Str) {
   @note(day, "discard {name}")
   _ = @take_out(name)
-  @discards.push("  {name} on {time.Date.from_day_number(day)}\n")
+  @discards.push("  {name} on {date_of(day)}\n")
 }
 
 fn Model.recall(edit self, day: Int, at: Int, name: Str) {
   @note(day, "recall {@shipments[at].number} into {name}")
   @piles[name] = @shipments[at].routes
-  @shipments[at].recall = "into {name} on {time.Date.from_day_number(day)}"
+  @shipments[at].recall = "into {name} on {date_of(day)}"
+}
+
+// The numbers of the loads that left without passing, and are still away.
+fn Model.failures(self) -> List<Text> {
+  @shipments.filter(load => load.recall is none and not load.passes()).map(load => copy load.number)
+}
+
+// The verdict on the whole site, at the end of this day.
+fn Model.passes_on(self, day: Int) -> Bool {
+  @failures().is_empty() and @piles.all((_, routes) => all_have_periods(routes, day))
 }
 
 const names: List<Text> = ["A", "B", "C", "D", "E"]
@@ -226,32 +249,110 @@ fn random_site(seed: u64, has_departures: Bool = false, as_of: Int? = none) -> M
   model
 }
 
-// All that's reported is true of some route, and no route is left unaccounted for. Material
-// is fresh if it was started after the last day.
-fn expect_material(material: Material, routes: [Route], last_day: Int, is_fresh: Bool = false) {
-  for first in material.periods {
-    expect routes.any(route => route.first_period(last_day) == first)
+// One batch in a pile or a load, as the model has it and as the checker does.
+data Pairing { start: Start, routes: List<Route>, material: Material }
+
+// Pairs the model's routes with the checker's material, by the line that started each batch, and in
+// that order. The two have to have the same batches.
+fn pair_batches(routes: [Route], pile: Pile, survey: Survey) -> List<Pairing> {
+  starts = Set.of(routes.map(route => copy route.start)).keys().sorted_by(start => start.line)
+  ids = pile.batches.keys().sorted_by(id => survey.batches[id].line_number)
+  expect ids.map(id => survey.batches[id].line_number) == starts.map(start => start.line)
+
+  List.filled_by(starts.size, at => Pairing {
+    start: starts[at],
+    routes: routes.filter(route => route.start == starts[at]),
+    material: pile.batches[ids[at]],
+  })
+}
+
+fn standing_pile(survey: Survey, name: Str) -> Pile {
+  :standing(pile) = survey.slots[name] else panic("{name} is standing")
+  pile
+}
+
+// All that the checker found is true of some route, and no route is left unaccounted for.
+fn Pairing.expect_true_findings(self, last_day: Int) {
+  for first in @material.periods {
+    expect @routes.any(route => route.first_period(last_day) == first)
   }
 
-  failing = routes.filter(route => route.first_period(last_day) is none)
+  failing = @routes.filter(route => route.first_period(last_day) is none)
   shortfalls = failing.map(route => route.shortfall(last_day))
-  for portion in material.pending {
-    if is_fresh {
-      expect portion.shortfall is none
-    } else {
-      expect portion.shortfall is some(found) and shortfalls.has(found)
-    }
-  }
+  for portion in @material.pending { expect shortfalls.has(portion.shortfall) }
 
-  expect material.passes() == failing.is_empty()
-  if material.passes() {
-    for route in routes { expect material.periods.any(first => route.qualifies(first)) }
+  expect @material.passes() == failing.is_empty()
+  if @material.passes() {
+    for route in @routes {
+      expect @material.periods.any(first => route.qualifies(first))
+    }
   }
 }
 
+fn break_words(cause: Break) -> Text {
+  reading = cause.reading else return "no reading on {date_of(cause.day)}"
+  "{reading.text().without_trailing_zeros()} °C on {date_of(cause.day)}"
+}
+
+// How a certificate words a portion that falls short.
+fn certificate_reason(shortfall: Shortfall?) -> Text {
+  best = shortfall?.best else return "falls short: no day stayed above 55 °C\n"
+  days = best.run.last - best.run.first + 1
+  dates = "{date_of(best.run.first)} to {date_of(best.run.last)}"
+  if days == 15 {
+    return "falls short: only {best.run.turnings} of 5 turnings in its best 15 days, {dates}\n"
+  }
+
+  broken = if best.broken_by is some(cause) { "      broken by {break_words(cause)}\n" } else { "" }
+  "falls short: only {days} of 15 days in its longest run, {dates}\n{broken}"
+}
+
+// The report also says where the portion stands now, since its pile is still on the site.
+fn report_reason(shortfall: Shortfall?) -> Text {
+  now = match shortfall?.latest else panic("a standing pile has had a day") {
+    :broken(cause) => "no run, with {break_words(cause)}"
+    :running(run) => {
+      days = run.last - run.first + 1
+      "{days.with_noun("day", "days")} above 55 °C since {date_of(run.first)}, "
+        + "with {run.turnings.with_noun("turning", "turnings")}"
+        + if days > 15 { " in the last 15" } else { "" }
+    }
+  }
+
+  "{certificate_reason(shortfall)}      now: {now}\n"
+}
+
+// The lines about each batch. Which of its portions are listed is the checker's choice, and
+// `expect_true_findings` judges that.
+fn batch_lines(pairings: [Pairing], word_reason: fn(Shortfall?) -> Text) -> Text {
+  var lines = ""
+  for pairing in pairings {
+    periods = pairing.material.periods.sorted()
+      .map(first => "qualified {date_of(first)} to {date_of(first + 14)}\n")
+    reasons = pairing.material.pending.map(portion => word_reason(portion.shortfall))
+    findings = Set.of(periods + reasons).keys()
+    prefix = if findings.size == 1 { "    " } else { "    part " }
+
+    start = pairing.start
+    lines.add("  Material started as {start.name} on {date_of(start.day)} (line {start.line})\n")
+    lines.add(prefix + findings.join(prefix))
+  }
+
+  lines
+}
+
+fn verdict_word(passes: Bool) -> Str {
+  if passes { "PASS" } else { "FAIL" }
+}
+
+fn shipped_line(load: Shipment) -> Text {
+  back = if load.recall is some(recall) { ", recalled {recall}" } else { "" }
+  "  {load.number}: {verdict_word(load.passes())}, {load.name} on {date_of(load.day)}{back}\n"
+}
+
 // The names in the order that the log first has them for a pile.
-fn Model.names_in_order(self) -> List<Text> {
-  words = @log.flat_map(line => match line.words().list() {
+fn names_in_order(log: [Text]) -> List<Text> {
+  words = log.flat_map(line => match line.words().list() {
     [_, "ship", pile, _, _] | [_, "recall", _, _, pile] => [copy pile]
     else => line.words().map(word => copy word)
   })
@@ -259,114 +360,63 @@ fn Model.names_in_order(self) -> List<Text> {
   Set.of(words.filter(word => names.has(word))).keys()
 }
 
-// The report's entry for the batch that `line` started. Which of its portions are listed is the
-// checker's choice, and `expect_material` judges that.
-fn Model.batch_entry(self, line: Int, material: Material, has_left: Bool = false) -> Text {
-  [started, _, name] = @log[line - 1].words().list() else panic("it's a start line")
-  periods = material.periods.sorted().map(first => {
-    "qualified {time.Date.from_day_number(first)} to {time.Date.from_day_number(first + 14)}\n"
-  })
-
-  reasons = material.pending.map(portion => {
-    shortfall = portion.shortfall else return "falls short: no day stayed above 55 °C\n"
-    reason = describe_shortfall(shortfall)
-    if has_left { copy reason.cut_text("      now: ").0 } else { reason }
-  })
-
-  findings = Set.of(periods + reasons).keys()
-  prefix = if findings.size == 1 { "    " } else { "    part " }
-  "  Material started as {name} on {started} (line {line})\n{prefix}{findings.join(prefix)}"
-}
-
-fn Model.failures(self) -> List<Text> {
-  @shipments.filter(load => load.recall is none and not load.passes()).map(load => copy load.number)
-}
-
-fn Shipment.report_line(self) -> Text {
-  left = "{@name} on {time.Date.from_day_number(@day)}"
-  back = if @recall is some(recall) { ", recalled {recall}" } else { "" }
-  "  {@number}: {if @passes() { "PASS" } else { "FAIL" }}, {left}{back}\n"
-}
-
 // The whole report, with every verdict, pile and batch taken from the model.
-fn Model.report(self, survey: Survey) -> Text {
+fn expected_report(model: Model, survey: Survey) -> Text {
   var body = "", gone = "", passing = 0
-  if not @failures().is_empty() {
-    body.add("Shipped without passing: {@failures().join(", ")}\n")
+  if not model.failures().is_empty() {
+    body.add("Shipped without passing: {model.failures().join(", ")}\n")
   }
 
-  for name in @names_in_order() {
-    routes = @piles.get(name) else {
-      if @fates.get(name) is some(fate) { gone.add("  {name}: {fate}\n") }
+  for name in names_in_order(model.log) {
+    routes = model.piles.get(name) else {
+      if model.fates.get(name) is some(fate) { gone.add("  {name}: {fate}\n") }
       continue
     }
 
-    passes = routes.all(route => route.first_period(@last_day) is not none)
+    passes = all_have_periods(routes, model.last_day)
     if passes { passing += 1 }
-    body.add("\n{name}: {if passes { "PASS" } else { "FAIL" }}\n")
-    :standing(pile) = survey.slots[name] else panic("{name} is standing")
-    for line in Set.of(routes.map(route => route.line)).keys().sorted() {
-      id = survey.batches.find_where(batch => batch.line_number == line) else panic("it started")
-      body.add(@batch_entry(line, pile.batches[id]))
-    }
+    body.add("\n{name}: {verdict_word(passes)}\n")
+    body.add(batch_lines(pair_batches(routes, standing_pile(survey, name), survey), report_reason))
   }
 
-  if not @shipments.is_empty() { body.add("\nShipped:\n") }
-  for load in @shipments { body.add(load.report_line()) }
-  if not @discards.is_empty() { body.add("\nDiscarded:\n{@discards.join("")}") }
+  if not model.shipments.is_empty() { body.add("\nShipped:\n") }
+  for load in model.shipments { body.add(shipped_line(load)) }
+  if not model.discards.is_empty() { body.add("\nDiscarded:\n{model.discards.join("")}") }
   if not gone.is_empty() { body.add("\nSplit or merged:\n{gone}") }
-  counts = "{passing.with_commas()} of {@piles.size.with_noun("pile", "piles")}"
-  "Passing at the end of {time.Date.from_day_number(@last_day)}: {counts}\n{body}"
+  counts = "{passing.with_commas()} of {model.piles.size.with_noun("pile", "piles")}"
+  "Passing at the end of {date_of(model.last_day)}: {counts}\n{body}"
 }
 
 // The model knows nothing of the entries after the load left, apart from its recall.
-fn expect_certificate(model: Model, load: Shipment, survey: Survey) {
-  date = time.Date.from_day_number(load.day)
-  var expected = "Load {load.number} left on {date} (line {load.line})\n"
-  if load.recall is some(recall) { expected.add("Recalled {recall}\n") }
-  expected.add("\n{load.name}: {if load.passes() { "PASS" } else { "FAIL" }}\n")
-  for line in Set.of(load.routes.map(route => route.line)).keys().sorted() {
-    id = survey.batches.find_where(batch => batch.line_number == line) else panic("it started")
-    material = survey.loads[load.number].pile.batches[id]
-    routes = load.routes.filter(route => route.line == line)
-    is_fresh = model.log[line - 1].starts_with("{date}")
-    expect_material(material, routes, load.day - 1, is_fresh)
-    expected.add(model.batch_entry(line, material, has_left: true))
-  }
-
-  expect certify(survey, load.number) == expected
+fn expected_certificate(load: Shipment, pairings: [Pairing]) -> Text {
+  var text = "Load {load.number} left on {date_of(load.day)} (line {load.line})\n"
+  if load.recall is some(recall) { text.add("Recalled {recall}\n") }
+  text.add("\n{load.name}: {verdict_word(load.passes())}\n")
+  text + batch_lines(pairings, certificate_reason)
 }
 
-// Returns the verdicts of the piles that have more than one route.
-fn expect_agreement(model: Model) -> List<Bool> {
+fn expect_agreement(model: Model) {
   survey = survey_of(model.log)
-  expect write(survey) == model.report(survey)
+  expect survey.passes() == model.passes_on(model.last_day)
+  expect write(survey) == expected_report(model, survey)
+
   expect survey.slots.count((_, slot) => slot is :standing(_)) == model.piles.size
-  for load in model.shipments { expect_certificate(model, load, survey) }
-
-  var all_pass = true, verdicts = List<Bool>()
   for name, routes in model.piles {
-    passes = routes.all(route => route.first_period(model.last_day) is not none)
-    if not passes { all_pass = false }
-    if routes.size > 1 { verdicts.push(passes) }
-
-    :standing(pile) = survey.slots[name] else panic("{name} is standing")
-    expect Set.of(pile.batches.keys().map(id => survey.batches[id].line_number))
-      == Set.of(routes.map(route => route.line))
-    for id, material in pile.batches {
-      line = survey.batches[id].line_number
-      expect_material(material, routes.filter(route => route.line == line), model.last_day)
-    }
+    pairings = pair_batches(routes, standing_pile(survey, name), survey)
+    for pairing in pairings { pairing.expect_true_findings(model.last_day) }
   }
 
-  expect survey.passes() == (all_pass and model.failures().is_empty())
-  verdicts
+  for load in model.shipments {
+    pairings = pair_batches(load.routes, survey.loads[load.number].pile, survey)
+    for pairing in pairings { pairing.expect_true_findings(load.last_day()) }
+    expect certify(survey, load.number) == expected_certificate(load, pairings)
+  }
 }
 
-test "random sites agree with the model" (seed: u64) { _ = expect_agreement(random_site(seed)) }
+test "random sites agree with the model" (seed: u64) { expect_agreement(random_site(seed)) }
 
 test "random sites that material leaves agree with the model" (seed: u64) {
-  _ = expect_agreement(random_site(seed, has_departures: true))
+  expect_agreement(random_site(seed, has_departures: true))
 }
 
 test "nothing reads as a verdict once all of a site's material is discarded" (seed: u64) {
@@ -408,20 +458,25 @@ type SiteDay = Int where 0 <= it <= 45  // No random site's log gets as far as t
 test "--as-of gives what the model had on that evening" (seed: u64, day: SiteDay) with scenarios {
   log = random_site(seed, has_departures: true).log.join("\n")
   then = random_site(seed, has_departures: true, as_of: day)
-  passes = then.failures().is_empty()
-    and then.piles.all((_, routes) => routes.all(route => route.first_period(day) is not none))
 
   scenarios.run(main.main, autostart: false, () => {
-    outcome = run_command("--as-of {time.Date.from_day_number(day)} -", input: log)
-    expect outcome.stdout == then.report(survey_of(then.log))
-    expect outcome.exit_code == if passes { 0 } else { 1 }
+    outcome = run_command("--as-of {date_of(day)} -", input: log)
+    expect outcome.stdout == expected_report(then, survey_of(then.log))
+    expect outcome.exit_code == if then.passes_on(day) { 0 } else { 1 }
     expect outcome == run_command("-", input: then.log.join("\n"))
   })
 }
 
 test "the random sites have many merged piles that pass, and many that fail" {
   var verdicts = List<Bool>()
-  for seed in 0..200 { verdicts.append(expect_agreement(random_site(u64(seed)))) }
+  for seed in 0..200 {
+    model = random_site(u64(seed))
+    expect_agreement(model)
+    for _, routes in model.piles {
+      if routes.size > 1 { verdicts.push(all_have_periods(routes, model.last_day)) }
+    }
+  }
+
   expect verdicts.count(passes => passes) >= 30 and verdicts.count(passes => not passes) >= 30
 }
 
