@@ -1,4 +1,4 @@
-import ./helpers { diary_day }
+import ./fixtures { diary_day }
 
 // Lives through the diary's days, and ends each of them.
 fn Pile.live(edit self, diary: Str) {

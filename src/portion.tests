@@ -1,4 +1,4 @@
-import ./helpers { diary_day }
+import ./fixtures { diary_day }
 
 // Plays one day of a diary, and doesn't end it. As in a real log, a portion hears nothing of a day
 // on which nothing was logged.

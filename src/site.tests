@@ -1,4 +1,4 @@
-import ./helpers { survey_of }
+import ./fixtures { survey_of }
 
 fn mistake(lines: [Str]) -> Text {
   _ = survey_of(lines) catch e { return e.message }
