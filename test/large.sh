@@ -1,6 +1,7 @@
 #!/bin/sh
 # Runs the built program, $PROGRAM, on logs far larger and more tangled than a real site's.
 set -eu
+. "$(dirname "$0")/helpers.sh"
 
 # The date of day n. It knows no leap years, and there are none from 2097 to 2103.
 calendar='
@@ -14,10 +15,8 @@ function date(n,  month) {
 
 # Checks the log, and then the exit code and the report's first line.
 expect_report() {
-  code=0
-  "$PROGRAM" "$1" > report || code=$?
-  [ "$code" = "$2" ] || { echo "$1: expected exit code $2, but got $code"; exit 1; }
-  [ "$(head -n 1 report)" = "$3" ] || { echo "$1: got $(head -n 1 report)"; exit 1; }
+  expect_exit "$2" "$PROGRAM" "$1"
+  [ "$(head -n 1 out)" = "$3" ] || { echo "$1: got $(head -n 1 out)"; exit 1; }
 }
 
 # A million lines: 300 piles for seven years.
@@ -35,8 +34,8 @@ expect_report wide.log 1 'Passing at the end of 2103-12-31: 150 of 300 piles'
 
 # The same, with every turning entered twice. Each repeat counts, and gets a warning.
 awk '{ print } $2 == "turn" { print }' wide.log > repeated.log
-expect_report repeated.log 0 'Passing at the end of 2103-12-31: 300 of 300 piles' 2> warnings
-[ "$(grep -c 'counted again' warnings)" = "$(grep -c turn wide.log)" ]
+expect_report repeated.log 0 'Passing at the end of 2103-12-31: 300 of 300 piles'
+[ "$(grep -c 'counted again' err)" = "$(grep -c turn wide.log)" ]
 
 # A pile that's split and merged every day has 2^2555 histories. One of them is never turned.
 awk "$calendar"' BEGIN {
@@ -50,7 +49,7 @@ awk "$calendar"' BEGIN {
   }
 }' > tangled.log
 expect_report tangled.log 1 'Passing at the end of 2103-12-31: 0 of 1 pile'
-grep -q 'only 0 of 5 turnings' report
+grep -q 'only 0 of 5 turnings' out
 
 # Each day's fresh material is seeded from an older pile, so each of 20 piles holds about 2,500
 # batches in the end.
@@ -91,31 +90,27 @@ awk "$calendar"' BEGIN {
   }
 }' > sold.log
 expect_report sold.log 0 'Passing at the end of 2103-12-31: 0 of 0 piles'
-[ "$(grep -c ': PASS, ' report)" = $((2540 * 19)) ]
-[ "$(grep -c ': FAIL, .*, recalled into' report)" = 2540 ]
+[ "$(grep -c ': PASS, ' out)" = $((2540 * 19)) ]
+[ "$(grep -c ': FAIL, .*, recalled into' out)" = 2540 ]
 
-"$PROGRAM" --load T2539-0 sold.log > certificate
-grep -q 'qualified 2103-12-16 to 2103-12-30' certificate
-code=0
-"$PROGRAM" --load early2539-0 sold.log > certificate || code=$?
-[ "$code" = 1 ]
-grep -q 'only 14 of 15 days' certificate
+expect_exit 0 "$PROGRAM" --load T2539-0 sold.log
+grep -q 'qualified 2103-12-16 to 2103-12-30' out
+expect_exit 1 "$PROGRAM" --load early2539-0 sold.log
+grep -q 'only 14 of 15 days' out
 
 # Checks that --as-of gives the report, warnings and exit code of the log when it's trimmed by hand.
 expect_as_trimmed() {
   awk -v date="$2" '$1 <= date' "$1" > trimmed.log
-  expected_code=0
-  "$PROGRAM" trimmed.log > expected 2> expected_warnings || expected_code=$?
-  code=0
-  "$PROGRAM" --as-of "$2" "$1" > report 2> warnings || code=$?
-  [ "$code" = "$3" ] || { echo "$1 as of $2: expected exit code $3, but got $code"; exit 1; }
-  [ "$expected_code" = "$3" ]
-  cmp report expected
-  cmp warnings expected_warnings
+  expect_exit "$3" "$PROGRAM" trimmed.log
+  mv out trimmed.out
+  mv err trimmed.err
+  expect_exit "$3" "$PROGRAM" --as-of "$2" "$1"
+  cmp out trimmed.out
+  cmp err trimmed.err
 }
 
 expect_as_trimmed repeated.log 2097-03-31 0
 
 # The last load that left too soon is still away.
 expect_as_trimmed sold.log 2103-12-30 1
-grep -qx 'Shipped without passing: early2539-0' report
+grep -qx 'Shipped without passing: early2539-0' out
