@@ -6,15 +6,15 @@ import cli
 import io
 import system
 import time
-import ./entry { Entry }
+import ./entry
 import ./guarantees
 import ./meaning {
   entries_by, is_plausible, is_standing, is_valid, load_passes, pile_passed_on, site_passed_on,
   site_passes, was_shipped,
 }
+import ./reader { entries_read, read_site }
 import ./report
 import ./site { Site }
-import ./turnings { Turnings }
 
 // Checks compost piles for 15 consecutive days above 55 °C with at least 5 turnings.
 //
@@ -51,73 +51,6 @@ fn complain(exit_code: u8, message: Str) -> u8 {
   io.report(exit_code, "windrow: {system.unquoted_line(message)}")
 }
 
-// The entries in the lines that have been parsed so far.
-spec fn entries_read() -> [Entry] {
-  entry.parse.calls.flat_map(call => if call.result is some(some(parsed)) { [parsed] } else { [] })
-}
-
-// Those of them that the report is about.
-spec fn entries_counted(as_of: time.Date?) -> [Entry] {
-  if as_of is some(date) { entries_by(entries_read(), date.day_number()) } else { entries_read() }
-}
-
-// Returns the site as it stood at the end of `as_of`, or else of the log. The whole log is checked
-// either way, and a mistake's message begins with its line number.
-fn read_site(path: Path?, as_of: time.Date?) -> Site {
-  // Each line is parsed once, as it was read, up to the end of the input.
-  claim before entry.parse(line) {
-    last io.Reader.read_line returned some(read)
-      and read == line
-      and entry.parse.calls.size == io.Reader.read_line.calls.size - 1
-  }
-
-  claim if succeeds {
-    last io.Reader.read_line returned none
-      and entry.parse.calls.size == io.Reader.read_line.calls.size - 1
-  }
-
-  claim if succeeds { entry.parse never failed and is_valid(entries_read()) }
-  claim if succeeds { result.log == entries_counted(as_of) }
-  claim if fails entry.Mistake(_) { entry.parse failed _ or not is_valid(entries_read()) }
-
-  var input = io.reader_or_stdin(path), site = Site.new(), turnings = Turnings.new()
-  var earlier: Site? = none  // The site at the end of `as_of`, once the log has gone past that.
-  var line_number = 0
-  while input.read_line() is some(line) {
-    invariant entry.parse.calls.size == io.Reader.read_line.calls.size
-    invariant entry.parse never failed and site.log == entries_read()
-    invariant (earlier else site).log == entries_counted(as_of)
-    invariant if earlier is not none {
-      as_of is some(date) and site.log.last() is some(last) and last.date > date
-    }
-
-    line_number += 1
-    read_entry(edit site, edit earlier, edit turnings, line, line_number, as_of) catch mistake {
-      fail entry.Mistake { message: "line {line_number}: {mistake.message}" }
-    }
-  }
-
-  earlier else site
-}
-
-fn read_entry(
-  edit site: Site,
-  edit earlier: Site?,
-  edit turnings: Turnings,
-  line: [u8],
-  line_number: Int,
-  as_of: time.Date?,
-) {
-  parsed = entry.parse(line) else return
-  is_later = as_of is some(date) and parsed.date > date
-  if is_later and earlier is none { earlier = copy site }
-
-  site.apply(parsed, line_number)
-  if not is_later and turnings.note(parsed) is some(warning) {
-    io.print_error("windrow: line {line_number}: warning: {warning}")
-  }
-}
-
 // Prints the log's report, or one load's certificate, and returns the exit code.
 fn judge(path: Path?, load: Text?, as_of: Text?) -> u8 {
   // There's only a verdict on a log that was read to its end, and has no mistake.
@@ -150,7 +83,8 @@ fn judge(path: Path?, load: Text?, as_of: Text?) -> u8 {
     load is none
       and time.Date.parse(text) is some(date)
       and any Site.finish(_) returned some(survey) {
-        survey.log == entries_counted(date) and io.printed() == report.write(survey)
+        survey.log == entries_by(entries_read(), date.day_number())
+          and io.printed() == report.write(survey)
       }
   }
 
@@ -161,7 +95,7 @@ fn judge(path: Path?, load: Text?, as_of: Text?) -> u8 {
 
   claim if result <= 1 and as_of is some(text) and time.Date.parse(text) is some(date) {
     every name: Text {
-      if is_standing(entries_counted(date), name) {
+      if is_standing(entries_by(entries_read(), date.day_number()), name) {
         io.printed() is some(printed)
           and report.lists(printed, name, pile_passed_on(entries_read(), name, date.day_number()))
       }
@@ -203,7 +137,8 @@ fn judge(path: Path?, load: Text?, as_of: Text?) -> u8 {
     or (load is some(number) and not was_shipped(entries_read(), number))
     or (as_of is not none and load is not none)
     or (as_of is some(text)
-      and (time.Date.parse(text) is not some(date) or entries_counted(date) == []))
+      and (time.Date.parse(text) is not some(date)
+        or entries_by(entries_read(), date.day_number()) == []))
 
   if as_of is not none and load is not none {
     return complain(2, "--as-of can't be used with --load, which has to show any recall")
