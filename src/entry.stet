@@ -45,9 +45,14 @@ spec fn spells_reading(word: [u8], observation: Observation) -> Bool {
   observation is :reading(degrees) and word.utf8() is some(text) and Celsius.read(text) == degrees
 }
 
+// Whether the line could hide an entry, or part of one.
+pub spec fn could_hide_entry(line: [u8]) -> Bool {
+  line.has(0) or holds_second_entry(line.word_list()) or hides_numbered_words(line)
+}
+
 // Whether, comments included, a verb follows a word that ends in a date's shape. The first word
 // doesn't count, and nor do any # marks that open the line.
-pub spec fn holds_second_entry(words: [List<u8>]) -> Bool {
+spec fn holds_second_entry(words: [List<u8>]) -> Bool {
   any at in 1..words.size - 1 {
     has_date_shape_at_end(words[at])
       and ["start", "temp", "turn", "split", "merge", "ship", "discard", "recall"].any(
@@ -65,7 +70,7 @@ spec fn has_date_shape_at_end(word: [u8]) -> Bool {
 }
 
 // Whether the words that are left out after an entry begin like a number, as in `#2 40`.
-pub spec fn hides_numbered_words(line: [u8]) -> Bool {
+spec fn hides_numbered_words(line: [u8]) -> Bool {
   kept = words_of(line).size
   kept > 0 and line.word_list().get(kept) is some(word) and word is ['#', '0'..='9', ..]
 }
@@ -96,9 +101,7 @@ pub fn parse(line: [u8]) -> Entry? {
     }
   }
 
-  claim if succeeds { not holds_second_entry(line.word_list()) }
-  claim if succeeds { not hides_numbered_words(line) }
-  claim if succeeds { not line.has(0) }
+  claim if succeeds { not could_hide_entry(line) }
   claim if succeeds and result is some(entry) { not names_joining_word(entry.event) }
 
   // A crash can turn whole lines into zeros, which a comment would hide. They may also cut a

@@ -1,19 +1,13 @@
 // windrow [--as-of DATE | --load LOAD] LOG
-//
-// Exits with 0 if all that's judged passes, 1 if any of it falls short, 2 if the log or the command
-// line can't be used, and 3 if the report couldn't be written.
 import cli
 import io
 import system
-import time
-import ./entry
+import ./entry { Mistake }
 import ./guarantees
-import ./meaning {
-  entries_by, is_plausible, is_standing, is_valid, load_passes, pile_passed_on, site_passed_on,
-  site_passes, was_shipped,
-}
+import ./meaning { is_plausible, is_standing, is_valid, pile_passed_on }
 import ./reader { entries_read, read_site }
 import ./report
+import ./request { Refusal, Request }
 import ./site { Site }
 
 // Checks compost piles for 15 consecutive days above 55 °C with at least 5 turnings.
@@ -47,136 +41,100 @@ data Options {
 
 Options is cli.Cli { as_of as "--as-of DATE", load as "--load LOAD", log as "LOG" }
 
-fn complain(exit_code: u8, message: Str) -> u8 {
-  io.report(exit_code, "windrow: {system.unquoted_line(message)}")
+table ExitCode | number: u8 {
+  passes       | 0  // All that's judged passes.
+  falls_short  | 1
+  unusable     | 2  // The log or the command line can't be used.
+  output_lost  | 3
 }
 
-// Prints the log's report, or one load's certificate, and returns the exit code.
-fn judge(path: Path?, load: Text?, as_of: Text?) -> u8 {
+type OutputLost { cause: io.Error }
+
+// Whether the lines that have been parsed so far are free of every kind of mistake. The limit on a
+// reading follows from the Reading type, and is here to stop that from being widened.
+spec fn log_has_no_mistake() -> Bool {
+  entry.parse never failed
+    and is_valid(entries_read())
+    and (every entry.parse(line) returned _ { not entry.could_hide_entry(line) })
+    and every parsed in entries_read() {
+      is_plausible(parsed) and not entry.names_joining_word(parsed.event)
+    }
+}
+
+// Prints the answer to the request, and returns whether all that it judges passes.
+fn judge(path: Path?, request: Request) -> Bool {
   // There's only a verdict on a log that was read to its end, and has no mistake.
-  claim if result <= 1 {
-    read_site returned _ and entry.parse never failed and is_valid(entries_read())
+  claim if succeeds { read_site returned _ and log_has_no_mistake() }
+
+  // The verdict is the one that the log gives.
+  claim if succeeds {
+    request.has_answer_in(entries_read()) and result == request.passes_in(entries_read())
   }
 
-  claim if result <= 1 and load is none and as_of is none {
-    (result == 0) == site_passes(entries_read())
-  }
-
-  claim if result <= 1 and load is none and as_of is none {
+  // What's printed is the report or the certificate of just the entries that count.
+  claim if succeeds {
     any Site.finish(_) returned some(survey) {
-      survey.log == entries_read() and io.printed() == report.write(survey)
-    }
-  }
-
-  claim if result <= 1 and load is some(number) {
-    was_shipped(entries_read(), number) and (result == 0) == load_passes(entries_read(), number)
-  }
-
-  claim if result <= 1 and load is some(number) {
-    any Site.finish(_) returned some(survey) {
-      survey.log == entries_read() and io.printed() == report.certify(survey, number)
-    }
-  }
-
-  // With a date, the report is that of just the entries up to it, and is never a certificate.
-  claim if result <= 1 and as_of is some(text) {
-    load is none
-      and time.Date.parse(text) is some(date)
-      and any Site.finish(_) returned some(survey) {
-        survey.log == entries_by(entries_read(), date.day_number())
-          and io.printed() == report.write(survey)
+      survey.log == request.entries_in(entries_read()) and match request {
+        :report | :report_as_of(_) => io.printed() == report.write(survey)
+        :certificate(number) => io.printed() == report.certify(survey, number)
       }
+    }
   }
 
-  // Its verdicts are those of the end of that date, even if its last entry was days before.
-  claim if result <= 1 and as_of is some(text) and time.Date.parse(text) is some(date) {
-    (result == 0) == site_passed_on(entries_read(), date.day_number())
-  }
-
-  claim if result <= 1 and as_of is some(text) and time.Date.parse(text) is some(date) {
+  // A report on an earlier date lists each pile with its verdict at the end of that date.
+  claim if succeeds and request is :report_as_of(date) {
     every name: Text {
-      if is_standing(entries_by(entries_read(), date.day_number()), name) {
+      if is_standing(request.entries_in(entries_read()), name) {
         io.printed() is some(printed)
           and report.lists(printed, name, pile_passed_on(entries_read(), name, date.day_number()))
       }
     }
   }
 
-  // No verdict is ever given on a log with a reading above 100. This follows from the Reading
-  // type, and so stops that from being widened.
-  claim if result <= 1 {
-    every parsed in entries_read() { is_plausible(parsed) }
-  }
-
-  // No verdict is ever given on a log with a line that holds a second entry.
-  claim if result <= 1 {
-    every entry.parse(line) returned _ { not entry.holds_second_entry(line.word_list()) }
-  }
-
-  // Nor on one where a comment could be the rest of its entry, such as a second probe's reading.
-  claim if result <= 1 {
-    every entry.parse(line) returned _ { not entry.hides_numbered_words(line) }
-  }
-
-  // Nor on one that has had any of its bytes turned into zeros, as after a crash.
-  claim if result <= 1 {
-    every entry.parse(line) returned _ { not line.has(0) }
-  }
-
-  // Nor on one that has a pile or a load called `into` or `and`.
-  claim if result <= 1 {
-    every parsed in entries_read() { not entry.names_joining_word(parsed.event) }
-  }
-
-  // Any log that has entries and no mistake gets a verdict, unless reading or writing fails, it
-  // never ships the load that's asked for, or --as-of can't be used.
-  claim result <= 1
+  // Any log that has no mistake and has what's asked about gets a verdict, unless reading or
+  // writing fails.
+  claim succeeds
     or read_site failed _
-    or entries_read() == []
+    or not request.has_answer_in(entries_read())
     or io.write_stdout failed _
-    or (load is some(number) and not was_shipped(entries_read(), number))
-    or (as_of is not none and load is not none)
-    or (as_of is some(text)
-      and (time.Date.parse(text) is not some(date)
-        or entries_by(entries_read(), date.day_number()) == []))
 
-  if as_of is not none and load is not none {
-    return complain(2, "--as-of can't be used with --load, which has to show any recall")
+  answer = request.answer(read_site(path, request.as_of()))
+  if request is :report_as_of(date) {
+    proof guarantees.quiet_days_change_no_verdict(entries_read(), date.day_number())
   }
 
-  var date: time.Date? = none
-  if as_of is some(text) {
-    date = time.Date.parse(text)
-      else return complain(2, "--as-of needs a date such as 2026-05-01, but found '{text}'")
-  }
+  io.write_stdout(answer.text) catch cause { fail OutputLost { cause } }
+  answer.passes
+}
 
-  site = read_site(path, date) catch e {
+fn complain(code: ExitCode, message: Str) -> ExitCode {
+  _ = io.report(code.number, "windrow: {system.unquoted_line(message)}")
+  code
+}
+
+// Gives the verdict as an exit code, or else says why there's none.
+fn run(options: Options) -> ExitCode {
+  passes = judge(options.log.path(), Request.from_options(options.as_of, options.load)) catch e {
     return match e {
-      entry.Mistake(mistake) => complain(2, mistake.message)
-      io.Error(reason) => complain(2, "{reason}")
+      Refusal(refusal) => complain(:unusable, refusal.message())
+      Mistake(mistake) => complain(:unusable, mistake.message)
+      io.Error(cause) => complain(:unusable, "{cause}")
+      OutputLost(lost) => complain(:output_lost, "the report is incomplete: {lost.cause}")
     }
   }
 
-  by_date = if date is some(day) { " by {day}" } else { "" }
-  survey = site.finish() else return complain(2, "the log has no piles{by_date}")
-  if date is some(day) {
-    proof guarantees.quiet_days_change_no_verdict(entries_read(), day.day_number())
-  }
-
-  number = load else return deliver(report.write(survey), survey.passes())
-  shipped = survey.loads.get(number) else return complain(2, "the log has no load {number}")
-  deliver(report.certify(survey, number), shipped.pile.passes())
-}
-
-fn deliver(text: Str, passes: Bool) -> u8 {
-  io.write_stdout(text) catch e { return complain(3, "the report is incomplete: {e}") }
-  if passes { 0 } else { 1 }
+  if passes { :passes } else { :falls_short }
 }
 
 fn main() -> u8 {
+  // A command line that can be used is judged once, as the request that it makes.
+  claim cli.read<Options> failed _ or Request.from_options failed _ or judge.calls.size == 1
+  claim before judge(_, request) { last Request.from_options returned request }
+
+  // Scripts rely on these two numbers, so they're spelled out. Only a verdict gives either.
   claim cli.read<Options> failed _
-    or (judge.calls.size == 1 and last judge returned code and code == result)
+    or ((result == 0) == (judge returned true) and (result == 1) == (judge returned false))
 
   options = cli.read<Options>("windrow") catch e { return cli.report(e) }
-  judge(options.log.path(), options.load, options.as_of)
+  run(options).number
 }
