@@ -1,7 +1,9 @@
 // Reads one line of the log. Whether it makes sense for the site is the site module's business.
 import time
 import unicode
+import ./hidden_entries
 import ./history { Celsius, Observation, Reading }
+import ./log_format { could_hide_entry, names_joining_word, spells, words_of }
 
 pub data Entry { date: time.Date, event: Event }
 
@@ -19,76 +21,6 @@ pub type Event =
 // What's wrong with a line, in words for whoever keeps the log.
 pub data Mistake { message: Text }
 
-// The line's words, up to any comment.
-spec fn words_of(line: [u8]) -> [List<u8>] {
-  words = line.word_list()
-  words[..words.find_where(word => word.first() == '#') else words.size]
-}
-
-// Whether the event has all that the words say, in their order, and nothing else.
-spec fn spells(words: [List<u8>], event: Event) -> Bool {
-  match event {
-    :start(pile) => words == ["start", pile]
-    :observe(pile, observations) => (words == ["turn", pile] and observations == [:turning])
-      or (words.size == 2 + observations.size
-        and words[..2] == ["temp", pile]
-        and every at, observation in observations { spells_reading(words[2 + at], observation) })
-    :split(pile, pieces) => words == ["split", pile, "into"] + pieces
-    :merge(piles, merged) => words == ["merge"] + piles + ["into", merged]
-    :ship(pile, load) => words == ["ship", pile, "as", load]
-    :discard(pile) => words == ["discard", pile]
-    :recall(load, pile) => words == ["recall", load, "into", pile]
-  }
-}
-
-spec fn spells_reading(word: [u8], observation: Observation) -> Bool {
-  observation is :reading(degrees) and word.utf8() is some(text) and Celsius.read(text) == degrees
-}
-
-// Whether the line could hide an entry, or part of one.
-pub spec fn could_hide_entry(line: [u8]) -> Bool {
-  line.has(0) or holds_second_entry(line.word_list()) or hides_numbered_words(line)
-}
-
-// Whether, comments included, a verb follows a word that ends in a date's shape. The first word
-// doesn't count, and nor do any # marks that open the line.
-spec fn holds_second_entry(words: [List<u8>]) -> Bool {
-  any at in 1..words.size - 1 {
-    has_date_shape_at_end(words[at])
-      and ["start", "temp", "turn", "split", "merge", "ship", "discard", "recall"].any(
-        verb => words[at + 1] == verb
-      )
-      and any earlier in words[..at] { earlier.any(byte => byte != '#') }
-  }
-}
-
-spec fn has_date_shape_at_end(word: [u8]) -> Bool {
-  word.size >= 10 and every at in 0..10 {
-    byte = word[word.size - 10 + at]
-    if at == 4 or at == 7 { byte == '-' } else { '0' <= byte <= '9' }
-  }
-}
-
-// Whether the words that are left out after an entry begin like a number, as in `#2 40`.
-spec fn hides_numbered_words(line: [u8]) -> Bool {
-  kept = words_of(line).size
-  kept > 0 and line.word_list().get(kept) is some(word) and word is ['#', '0'..='9', ..]
-}
-
-// Whether a word that joins names is itself taken for a pile's name or a load number.
-pub spec fn names_joining_word(event: Event) -> Bool {
-  has_name(event, "into") or has_name(event, "and")
-}
-
-spec fn has_name(event: Event, name: Str) -> Bool {
-  match event {
-    :start(pile) | :observe(pile, _) | :discard(pile) => pile == name
-    :split(pile, others) | :merge(others, pile) => pile == name
-      or any other in others { other == name }
-    :ship(pile, load) | :recall(load, pile) => pile == name or load == name
-  }
-}
-
 // Returns none for a line that's blank or only a comment.
 pub fn parse(line: [u8]) -> Entry? {
   // No word is skipped or guessed at.
@@ -104,95 +36,60 @@ pub fn parse(line: [u8]) -> Entry? {
   claim if succeeds { not could_hide_entry(line) }
   claim if succeeds and result is some(entry) { not names_joining_word(entry.event) }
 
-  // A crash can turn whole lines into zeros, which a comment would hide. They may also cut a
-  // character in two, so look for them before decoding.
-  if line.has(0) {
-    fail Mistake { message: "this line has a zero byte, so the log is damaged or isn't UTF-8 text" }
-  }
-
+  // A line can have several faults, and gets the message of the first that's found here.
+  // Zeros come before decoding, since they may cut a character in two.
+  hidden_entries.refuse_zero_byte(line)
   text = line.utf8() else fail Mistake { message: "this isn't UTF-8 text" }
-  check_is_one_line(text)
 
+  // A line break comes before a second entry, since it's the reason that there is one.
+  hidden_entries.refuse_other_line_break(text)
+
+  // A second entry comes before the comment is set aside, since it may be in there. It also comes
+  // before a numbered comment, whose advice to add a space wouldn't mend `#2026-05-15 temp A 40`.
   all_words = text.words().list()
-  check_is_one_entry(all_words)
+  hidden_entries.refuse_second_entry(all_words)
 
-  words = all_words[..all_words.find_where(word => word.starts_with("#")) else all_words.size]
-  first = try words.first()
-  date = time.Date.parse(first)
-    else fail Mistake { message: "expected a date such as 2026-05-01, but found '{first}'" }
+  comment_start = all_words.find_where(word => word.starts_with("#")) else all_words.size
+  words = all_words[..comment_start]
+  date = parse_date(try words.first())
 
-  if all_words.get(words.size) is some(opening) { check_opens_comment(opening) }
+  // A numbered comment comes after the date, since it's only a fault after an entry. It comes
+  // before the event, since it may hold the words that the event lacks.
+  hidden_entries.refuse_numbered_comment(all_words[comment_start..])
   Entry { date, event: parse_event(words[1..]) }
 }
 
-// The log is only cut at LF, but some editors write other line breaks. What follows one would look
-// like a line of its own, and yet be hidden by a comment or taken for pieces of a split.
-fn check_is_one_line(text: Str) {
-  for char in text.chars {
-    if char is '\n'..='\r' | '\u{85}' | '\u{2028}' | '\u{2029}' {
-      found = if char == '\r' { "CR" } else { code_point(char) }
-      fail Mistake { message: "lines have to end with LF or CR LF, not {found}" }
-    }
-  }
+fn parse_date(word: Str) -> time.Date {
+  time.Date.parse(word)
+    else fail Mistake { message: "expected a date such as 2026-05-01, but found '{word}'" }
 }
 
-// Names a character that can't be seen, as in U+2028.
-fn code_point(char: Char) -> Text { "U+{Int(char).hex(4).upper_ascii()}" }
-
-// If a line's ending is lost, as when two files are joined, the next entry would be hidden by a
-// comment or taken for pieces of a split.
-fn check_is_one_entry(words: [Str]) {
-  claim fails == holds_second_entry(words)
-
-  first = words.find_where(word => word.bytes.any(byte => byte != '#')) else return
-  for at in first + 1..words.size - 1 {
-    if is_verb(words[at + 1]) and ends_like_date(words[at]) {
-      fail Mistake { message: "this line seems to hold a second entry" }
-    }
-  }
-}
-
-fn is_verb(word: Str) -> Bool {
+pub fn is_verb(word: Str) -> Bool {
   word is "start" | "temp" | "turn" | "split" | "merge" | "ship" | "discard" | "recall"
-}
-
-// The date needn't be a real one.
-fn ends_like_date(word: [u8]) -> Bool {
-  word is [.., y1, y2, y3, y4, '-', m1, m2, '-', d1, d2]
-    and [y1, y2, y3, y4, m1, m2, d1, d2].all(byte => byte.is_digit())
-}
-
-// After an entry, `#2 40` may mean that probe 2 read 40, and a comment would hide that reading.
-fn check_opens_comment(word: Str) {
-  if word.get(1) is some(byte) and byte.is_digit() {
-    fail Mistake {
-      message: "'{word}' could be part of the entry: put a space after # for a comment",
-    }
-  }
 }
 
 fn parse_event(words: [Str]) -> Event {
   claim if succeeds { spells(words, result) }
   claim if succeeds { not names_joining_word(result) }
-  claim if succeeds { is_verb(words[0]) }  // So a new verb can't get past `check_is_one_entry`.
+  claim if succeeds { is_verb(words[0]) }  // So a new verb can't get past `refuse_second_entry`.
 
   match words {
-    ["start", pile] => :start(parse_name(pile))
+    ["start", pile] => :start(parse_pile(pile))
     ["start", ..] => fail expected("start PILE")
-    ["temp", pile, _, ..] => :observe(parse_name(pile), words[2..].map(parse_reading))
+    ["temp", pile, _, ..] => :observe(parse_pile(pile), words[2..].map(parse_reading))
     ["temp", ..] => fail expected("temp PILE DEGREES...")
-    ["turn", pile] => :observe(parse_name(pile), [:turning])
+    ["turn", pile] => :observe(parse_pile(pile), [:turning])
     ["turn", ..] => fail expected("turn PILE")
-    ["split", pile, "into", _, _, ..] => :split(parse_name(pile), parse_names(words[3..]))
+    ["split", pile, "into", _, _, ..] => :split(parse_pile(pile), parse_piles(words[3..]))
     ["split", ..] => fail expected("split PILE into PILE PILE...")
     ["merge", _, _, .., "into", merged] =>
-      :merge(parse_names(words[1..words.size - 2]), parse_name(merged))
+      :merge(parse_piles(words[1..words.size - 2]), parse_pile(merged))
     ["merge", ..] => fail expected("merge PILE PILE... into PILE")
-    ["ship", pile, "as", load] => :ship(parse_name(pile), parse_name(load, "load"))
+    ["ship", pile, "as", load] => :ship(parse_pile(pile), parse_load(load))
     ["ship", ..] => fail expected("ship PILE as LOAD")
-    ["discard", pile] => :discard(parse_name(pile))
+    ["discard", pile] => :discard(parse_pile(pile))
     ["discard", ..] => fail expected("discard PILE")
-    ["recall", load, "into", pile] => :recall(parse_name(load, "load"), parse_name(pile))
+    ["recall", load, "into", pile] => :recall(parse_load(load), parse_pile(pile))
     ["recall", ..] => fail expected("recall LOAD into PILE")
     else => fail Mistake {
       message: "expected start, temp, turn, split, merge, ship, discard or recall after the date",
@@ -215,9 +112,16 @@ fn parse_reading(word: Str) -> Observation {
   :reading(reading)
 }
 
-fn parse_name(word: Str, named: Str = "pile") -> Text {
+// A load number follows the same rules as a pile's name.
+type NameKind = pile | load
+
+fn parse_pile(word: Str) -> Text { parse_name(word, :pile) }
+
+fn parse_load(word: Str) -> Text { parse_name(word, :load) }
+
+fn parse_name(word: Str, kind: NameKind) -> Text {
   if word is "into" | "and" {
-    fail Mistake { message: "'{word}' can't be the name of a {named}" }
+    fail Mistake { message: "'{word}' can't be the name of a {kind.name}" }
   }
 
   for char in word.chars {
@@ -236,7 +140,10 @@ fn parse_name(word: Str, named: Str = "pile") -> Text {
   word
 }
 
-fn parse_names(words: [Str]) -> List<Text> {
+// Names a character that can't be seen, as in U+2028.
+pub fn code_point(char: Char) -> Text { "U+{Int(char).hex(4).upper_ascii()}" }
+
+fn parse_piles(words: [Str]) -> List<Text> {
   claim if succeeds { result == words }
   claim if succeeds {
     every name in result { name != "into" and name != "and" }
@@ -245,7 +152,7 @@ fn parse_names(words: [Str]) -> List<Text> {
   var names = Set<Text>()
   for word in words {
     if names.has(word) { fail Mistake { message: "pile {word} is listed twice" } }
-    names.add(parse_name(word))
+    names.add(parse_pile(word))
   }
 
   names.keys()

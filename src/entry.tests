@@ -145,6 +145,15 @@ test "a second entry needs only a date's shape and a verb" {
 
 expect mistake("# due 2026-06-01 ship early") == second_entry
 
+test "a line with several faults gets the message of the first that's looked for" {
+  expect mistake([0xff, 0]).starts_with("this line has a zero byte")
+  expect mistake([0xff, '\r', '#']) == "this isn't UTF-8 text"
+  expect mistake("2026-05-01 turn A\r2026-05-01 turn A").starts_with("lines have to end with LF")
+  expect mistake("today turn A #2026-05-01 turn A") == second_entry
+  expect mistake("today temp A #2 40").starts_with("expected a date")
+  expect mistake("2026-05-01 temp A #2 40").starts_with("'#2' could be part of the entry")
+}
+
 test "an entry can be struck out" {
   opening = each("#", "# ", "  ##", "\t# ## #", "# #\t")
   for line in sample_entries { expect parse("{opening}{line}") is none }

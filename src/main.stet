@@ -4,6 +4,7 @@ import io
 import system
 import ./entry { Mistake }
 import ./guarantees
+import ./log_format { could_hide_entry, names_joining_word }
 import ./meaning { is_plausible, is_standing, is_valid, pile_passed_on }
 import ./reader { entries_read, read_site }
 import ./report
@@ -55,9 +56,9 @@ type OutputLost { cause: io.Error }
 spec fn log_has_no_mistake() -> Bool {
   entry.parse never failed
     and is_valid(entries_read())
-    and (every entry.parse(line) returned _ { not entry.could_hide_entry(line) })
+    and (every entry.parse(line) returned _ { not could_hide_entry(line) })
     and every parsed in entries_read() {
-      is_plausible(parsed) and not entry.names_joining_word(parsed.event)
+      is_plausible(parsed) and not names_joining_word(parsed.event)
     }
 }
 
