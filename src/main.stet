@@ -4,6 +4,7 @@ import io
 import system
 import ./entry { Mistake }
 import ./guarantees
+import ./listing { pile_heading, shows }
 import ./log_format { could_hide_entry, names_joining_word }
 import ./meaning { is_plausible, is_standing, is_valid, pile_passed_on }
 import ./reader { entries_read, read_site }
@@ -86,8 +87,8 @@ fn judge(path: Path?, request: Request) -> Bool {
   claim if succeeds and request is :report_as_of(date) {
     every name: Text {
       if is_standing(request.entries_in(entries_read()), name) {
-        io.printed() is some(printed)
-          and report.lists(printed, name, pile_passed_on(entries_read(), name, date.day_number()))
+        passed = pile_passed_on(entries_read(), name, date.day_number())
+        io.printed() is some(printed) and shows(printed, pile_heading(name, passed))
       }
     }
   }
