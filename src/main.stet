@@ -3,7 +3,7 @@ import cli
 import io
 import system
 import ./entry { Mistake }
-import ./guarantees
+import ./lemmas
 import ./listing { pile_heading, shows }
 import ./log_format { could_hide_entry, names_joining_word }
 import ./meaning { is_plausible, is_standing, is_valid, pile_passed_on }
@@ -102,7 +102,7 @@ fn judge(path: Path?, request: Request) -> Bool {
 
   answer = request.answer(read_site(path, request.as_of()))
   if request is :report_as_of(date) {
-    proof guarantees.quiet_days_change_no_verdict(entries_read(), date.day_number())
+    proof lemmas.quiet_days_change_no_verdict(entries_read(), date.day_number())
   }
 
   io.write_stdout(answer.text) catch cause { fail OutputLost { cause } }

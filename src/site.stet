@@ -3,6 +3,7 @@ import time
 import ./entry { Entry, Mistake }
 import ./guarantees
 import ./history { qualifies }
+import ./lemmas
 import ./loads { Loads, none_left_after }
 import ./meaning {
   batch_count, can_follow, discarded_routes, is_standing, is_valid, judgment_day, load_passes,
@@ -132,7 +133,7 @@ pub fn Site.apply(edit self, entry: Entry, line_number: Int) {
     :split(name, pieces) => yard.split(edit @slots, name, pieces, date)
     :merge(names, into) => yard.merge(edit @slots, names, into, date)
     :ship(name, number) => {
-      proof guarantees.only_shipped_loads_are_recalled(@log, number)
+      proof lemmas.only_shipped_loads_are_recalled(@log, number)
       loads.ship(edit @loads, edit @slots, name, number, date, line_number)
     }
     :discard(name) => {
@@ -165,14 +166,12 @@ pub fn Survey.passes(self) -> Bool {
 
   // No site passes while anything that was started on it is less than fifteen days old, unless all
   // of that was discarded.
-  claim if result {
-    every at, entry in @log {
-      if entry.event is :start(_) and entry.date.day_number() + 14 > @date.day_number() {
-        guarantees.is_all_discarded(@log, batch_count(@log[..at]))
-      }
+  claim every at, entry in @log {
+    if result and entry.event is :start(_) and entry.date.day_number() + 14 > @date.day_number() {
+      guarantees.is_all_discarded(@log, batch_count(@log[..at]))
     }
   } by {
-    guarantees.fresh_material_never_passes(@log)
+    guarantees.fresh_material_fails_its_site(@log, at)
   }
 
   @slots.all((_, slot) => slot is not :standing(pile) or pile.passes())
