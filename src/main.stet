@@ -5,9 +5,8 @@ import system
 import ./entry { Mistake }
 import ./lemmas
 import ./listing { pile_heading, shows }
-import ./log_format { could_hide_entry, names_joining_word }
-import ./meaning { is_plausible, is_standing, is_valid, pile_passed_on }
-import ./reader { entries_read, read_site }
+import ./meaning { is_standing, pile_passed_on }
+import ./reader { entries_read, log_has_no_mistake, read_site }
 import ./report
 import ./request { Refusal, Request }
 import ./site { Site }
@@ -51,17 +50,6 @@ table ExitCode | number: u8 {
 }
 
 type OutputLost { cause: io.Error }
-
-// Whether the lines that have been parsed so far are free of every kind of mistake. The limit on a
-// reading follows from the Reading type, and is here to stop that from being widened.
-spec fn log_has_no_mistake() -> Bool {
-  entry.parse never failed
-    and is_valid(entries_read())
-    and (every entry.parse(line) returned _ { not could_hide_entry(line) })
-    and every parsed in entries_read() {
-      is_plausible(parsed) and not names_joining_word(parsed.event)
-    }
-}
 
 // Prints the answer to the request, and returns whether all that it judges passes.
 fn judge(path: Path?, request: Request) -> Bool {

@@ -2,13 +2,25 @@
 import io
 import time
 import ./entry { Entry, Mistake }
-import ./meaning { entries_by, is_valid }
+import ./log_format { could_hide_entry, names_joining_word }
+import ./meaning { entries_by, is_plausible, is_valid }
 import ./site { Site }
 import ./turnings { Turnings }
 
 // The entries in the lines that have been parsed so far.
 pub spec fn entries_read() -> [Entry] {
   entry.parse.calls.flat_map(call => if call.result is some(some(parsed)) { [parsed] } else { [] })
+}
+
+// Whether the lines that have been parsed so far are free of every kind of mistake. The limit on a
+// reading follows from the Reading type, and is here to stop that from being widened.
+pub spec fn log_has_no_mistake() -> Bool {
+  entry.parse never failed
+    and is_valid(entries_read())
+    and (every entry.parse(line) returned _ { not could_hide_entry(line) })
+    and every parsed in entries_read() {
+      is_plausible(parsed) and not names_joining_word(parsed.event)
+    }
 }
 
 // The entries that count as of a date. With no date, they all do.
@@ -71,7 +83,7 @@ pub fn read_site(path: Path?, as_of: time.Date?) -> Site {
       and entry.parse.calls.size == io.Reader.read_line.calls.size - 1
   }
 
-  claim if succeeds { entry.parse never failed and is_valid(entries_read()) }
+  claim if succeeds { log_has_no_mistake() }
   claim if succeeds { result.log == entries_counted(entries_read(), as_of) }
   claim if fails Mistake(_) { entry.parse failed _ or not is_valid(entries_read()) }
 
