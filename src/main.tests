@@ -3,6 +3,8 @@ import server/scenarios { CommandResult, run_command, start_command }
 import ./command/helpers { example_log, finished_pile, with_tool }
 
 const example_report: Str = embed "../examples/site.report"
+const loads_log: Str = embed "../examples/loads.log"
+const readme: Str = embed "../README.md"
 
 test "the example's report, from a file or from standard input" with scenarios {
   with_tool(() => {
@@ -10,6 +12,19 @@ test "the example's report, from a file or from standard input" with scenarios {
     expect run_command("site.log") == expected
     expect run_command("-", input: "\u{feff}" + example_log.replace("\n", "\r\n")) == expected
   })
+}
+
+test "README.md shows the whole output of each of its examples" with scenarios {
+  (options, file, log) = each(
+    ("", "site.log", example_log),
+    ("", "loads.log", loads_log),
+    ("--load T1 ", "loads.log", loads_log),
+    ("--as-of 2026-06-16 ", "loads.log", loads_log),
+  )
+  (_, some(after_command)) = readme.cut_text("\ntmp/windrow {options}examples/{file}\n```\n")
+    else panic("README.md has this command")
+  shown = after_command.split_text("```\n").get(1) else panic("a block of output follows it")
+  with_tool(() => { expect run_command("{options}-", input: log).stdout == shown })
 }
 
 test "the help shows the log's format" with scenarios {
