@@ -45,9 +45,5 @@ pub fn append(edit text: Text, more: Str) {
     }
   }
 
-  prove every part: List<u8> {
-    if part.is_prefix_of(more.bytes) { appears_at(more, part, 0) }
-  }
-
   text.add(more)
 }
